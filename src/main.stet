@@ -1,0 +1,2 @@
+// Measures how much of a running game's memory each scene really uses.
+fn main() {}

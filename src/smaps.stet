@@ -1,0 +1,105 @@
+// Parses /proc/PID/smaps, which has a heading line for each mapping, and then a line for each of
+// that mapping's counters.
+import ./memory { Amount, Snapshot, Usage }
+
+pub data Malformed { line: Text }
+
+type Mapping {
+  start: u64,
+  path: Text,
+  size: Amount? = none,
+  resident: Amount? = none,
+  referenced: Amount? = none,
+  swapped: Amount = 0,
+  has_no_flags: Bool = false,
+}
+
+// An address can need all 64 bits, which is more than an Int has.
+fn parse_address(digits: [u8]) -> u64? {
+  if digits.size is not 1..=16 { return none }
+  var address: u64 = 0
+  for digit in digits { address = (address << 4) | u64(try digit.to_digit(16)) }
+  address
+}
+
+// Parses a line such as "7f00-7f80 r--p 00000000 fe:00 2470    /game/forest.pak".
+fn parse_heading(line: [u8]) -> Mapping? {
+  (range, after_range) = line.cut(' ')
+  (start, _) = range.cut('-')
+  var rest = try after_range
+  for _ in 0..4 { rest = rest.cut(' ').1 else [] }  // permissions, offset, device and inode
+
+  // A file keeps its name if it's deleted during play.
+  path = rest.trim_start().utf8_lossy()
+  Mapping { start: try parse_address(start), path: path.trim_suffix(" (deleted)") }
+}
+
+fn parse_amount(value: [u8]) -> Amount? {
+  kibibytes = try (try value.trim().strip_suffix(" kB")).to_int()
+  Amount.of(try kibibytes.checked_mul(1024))
+}
+
+fn malformed(line: [u8]) -> Malformed { Malformed { line: line.utf8_lossy() } }
+
+fn Mapping.read_counter(edit self, line: [u8]) {
+  (name, some(value)) = line.cut(':') else fail malformed(line)
+  match name {
+    "Size" => @size = parse_amount(value) else fail malformed(line)
+    "Rss" => @resident = parse_amount(value) else fail malformed(line)
+    "Referenced" => @referenced = parse_amount(value) else fail malformed(line)
+    "Swap" => @swapped = parse_amount(value) else fail malformed(line)
+    // These are hugetlbfs pages and device memory, which the kernel leaves out of Referenced.
+    "VmFlags" => @has_no_flags = value.words().any(flag => flag is "ht" | "io" | "pf")
+    else => {}
+  }
+}
+
+// A device such as a GPU uses its memory without setting the game's page flags.
+fn is_device(path: Str) -> Bool {
+  path.starts_with("/dev/") and not path.starts_with("/dev/shm/") and path != "/dev/zero"
+}
+
+fn Mapping.region(self) -> Text {
+  if @path.is_empty() { "[anon {@start.hex(1)}]" } else { @path }
+}
+
+fn Mapping.usage(self) -> Usage? {
+  (resident, touched) = (try @resident, try @referenced)
+  if touched > resident { return none }
+  Usage { loaded: try Amount.of(resident + @swapped), touched }
+}
+
+fn parse_mappings(text: [u8]) -> List<Mapping> {
+  var mappings = List<Mapping>()
+  for line in text.split('\n') {
+    first = line.first() else continue
+    if first is 'A'..='Z' {
+      edit current = mappings.last() else fail malformed(line)
+      current.read_counter(line)
+      continue
+    }
+
+    // The game runs while the kernel lists its mappings, so one that has just grown or merged can
+    // be listed again. The later entry replaces those that it covers, or they'd count twice.
+    mapping = parse_heading(line) else fail malformed(line)
+    while mappings.last() is some(last) and last.start >= mapping.start { _ = mappings.pop() }
+    mappings.push(mapping)
+  }
+
+  mappings
+}
+
+pub fn parse(text: [u8]) -> Snapshot {
+  var snapshot = Snapshot.new()
+  for mapping in parse_mappings(text) {
+    region = mapping.region()
+    if region.starts_with("[vvar") { continue }  // These are the kernel's own clock pages.
+    if mapping.has_no_flags or is_device(mapping.path) {
+      snapshot.add_unmeasured(mapping.size else fail Malformed { line: region })
+    } else {
+      snapshot.add(region, mapping.usage() else fail Malformed { line: region })
+    }
+  }
+
+  snapshot
+}
