@@ -1,0 +1,71 @@
+// The file that `record` writes and `report` reads. It has a line of JSON for the header, and then
+// one for each event, in the order that they happened. It holds only what was seen, so the same
+// recording can be judged against any budget.
+import io
+import json { Json }
+import ./memory { Snapshot }
+
+// A length of time, or a time since the recording began. No Duration is longer.
+pub type Millis = Int where 0 <= it <= 1 << 51
+
+pub type Lengths = List<Millis> where not it.is_empty()
+
+pub data Header { program: Text, pid: Int, windows_ms: Lengths, first_scene: Text }
+
+pub data Event { at_ms: Millis, what: What }
+
+pub type What =
+  | mark(Mark)        // the tester marked a scene change
+  | clear             // the flags are about to be cleared
+  | reading(Reading)  // the flags have been read, which ends a window
+  | end
+
+pub data Mark { scene: Text }
+pub data Reading { window_ms: Millis, memory: Snapshot }
+
+pub Header is Json { is_saved = true }
+pub Event is Json { is_saved = true }
+pub What is Json { tag = :member("type") }
+
+pub type Writer { file: io.File }
+
+// Fails if the file exists, since it may hold a playtest that can't be repeated.
+pub fn Writer.create(path: Path, header: Header) -> Writer {
+  file = io.create_new(path, replacing: none)
+  file.add(json.encode(header) + "\n")
+  Writer { file }
+}
+
+// This doesn't sync, since a slow disk would then stretch the windows.
+pub fn Writer.add(self, event: Event) { @file.add(json.encode(event) + "\n") }
+
+pub fn Writer.finish(take self) {
+  @file.sync()
+  @file.close()
+}
+
+// Reads an event at a time, since a long playtest makes a large file.
+pub type Reader { input: io.Reader, pub readonly line_number: Size = 0 }
+
+pub data Damaged { reason: Text }
+
+pub fn Reader.open(path: Path) -> Reader { Reader { input: io.reader(path) } }
+
+// A last line with no newline is one that the recorder didn't finish, and is left out.
+fn Reader.next_line(edit self) -> List<u8>? {
+  @line_number += 1
+  start = @input.position()
+  line = try @input.read_until('\n')
+  if @input.position() - start > line.size { line } else { none }
+}
+
+pub fn Reader.header(edit self) -> Header {
+  line = @next_line() else fail Damaged { reason: "it isn't a recording" }
+  json.decode<Header>(line) catch e { fail Damaged { reason: "it isn't a recording: {e}" } }
+}
+
+// A damaged line is never skipped, since it may have been a scene change or a region's only touch.
+pub fn Reader.next_event(edit self) -> Event? {
+  line = try @next_line()
+  json.decode<Event>(line) catch e { fail Damaged { reason: "{e}" } }
+}
