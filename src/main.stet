@@ -1,2 +1,81 @@
+// touched record PID --out FILE
+import cli
+import exec
+import io
+import settings
+import sockets
+import system
+import ./game { Game, Pid }
+import ./memory
+import ./recorder
+import ./recording { Lengths }
+import ./smaps
+
 // Measures how much of a running game's memory each scene really uses.
-fn main() {}
+type Command =
+  | record(pid: Pid, Record)  // measure a game, and take each line of input as a new scene's name
+
+data Record {
+  out: cli.File,          // the recording to make, which mustn't exist yet
+  windows: List<Window>,  // a window length, once for each (default: 100ms 300ms 1s 3s 10s)
+  scene: Text = "start",  // the scene that the game is in now
+}
+
+type Window = Duration
+  where it >= 1ms and it.micros() % 1000 == 0, "has to be a whole number of milliseconds, from 1ms"
+
+Command is cli.Cli
+
+Record is cli.Cli {
+  out as "-o --out FILE", windows as "-w --window LENGTH", scene as "--scene NAME"
+}
+
+const default_windows_ms: Lengths = [100, 300, 1000, 3000, 10_000]
+
+fn window_lengths(windows: [Window]) -> Lengths {
+  if windows.is_empty() { return default_windows_ms }
+  var lengths = windows.map(window => recording.Millis(window.ms())).sorted()
+  lengths.dedup()
+  lengths
+}
+
+fn report_error(message: Str) -> u8 { io.report(2, "touched: {system.unquoted_line(message)}") }
+
+fn describe(problem: game.Problem, pid: Pid) -> Text {
+  match problem {
+    :not_running => "process {pid} isn't running, or has no memory to measure"
+    :already_recorded => "process {pid} is already being recorded"
+    :not_cleared(reason) => "can't clear the page flags of process {pid}: {reason}"
+  }
+}
+
+fn record(pid: Pid, out: Path, windows_ms: Lengths, scene: Str) -> u8 {
+  ending = recorder.record(Game.attach(pid), out, windows_ms, scene) catch e {
+    return report_error(match e {
+      game.Problem(problem) => describe(problem, pid)
+      io.Error(failure) => failure.unquoted()
+      settings.Invalid(failure) => "{failure}"
+      exec.RunError(failure) => "can't clear the page flags: {failure}"
+      smaps.Malformed(failure) => "can't understand what the kernel reported: {failure.line}"
+      memory.TooMuchMemory(_) => "the kernel reported more memory than a process can have"
+    })
+  }
+
+  if ending is :game_ended { Log.line("the game has ended") }
+  Log.line("saved {out.display()}")
+  0
+}
+
+fn main() -> u8 {
+  command = cli.read<Command>("touched") catch e { return cli.report(e) }
+  match command {
+    :record(pid, options) => {
+      // A signal is an ordinary way to finish a recording.
+      (exit_code, _) = sockets.until_signal([:int, :term, :hup], 30s, () => {
+        record(pid, options.out.path(), window_lengths(options.windows), options.scene)
+      })
+
+      exit_code
+    }
+  }
+}

@@ -33,16 +33,14 @@ pub type Writer { file: io.File }
 pub fn Writer.create(path: Path, header: Header) -> Writer {
   file = io.create_new(path, replacing: none)
   file.add(json.encode(header) + "\n")
+  io.sync_parent(path)
   Writer { file }
 }
 
 // This doesn't sync, since a slow disk would then stretch the windows.
 pub fn Writer.add(self, event: Event) { @file.add(json.encode(event) + "\n") }
 
-pub fn Writer.finish(take self) {
-  @file.sync()
-  @file.close()
-}
+pub fn Writer.sync(self) { @file.sync() }
 
 // Reads an event at a time, since a long playtest makes a large file.
 pub type Reader { input: io.Reader, pub readonly line_number: Size = 0 }

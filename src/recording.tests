@@ -21,7 +21,7 @@ fn events() -> List<Event> {
 fn write_sample() {
   writer = Writer.create("run", header())
   for event in events() { writer.add(event) }
-  writer.finish()
+  writer.sync()
 }
 
 fn read_events() -> List<Event> {

@@ -1,0 +1,169 @@
+// These tests run the real main on a simulated machine, and play the kernel by writing to its
+// /proc. The scripts in test/ use the real kernel.
+import exec { Script }
+import json
+import server/scenarios {
+  CommandResult, HostProcess, read_file, remove_file, run_command, start_command, wait, write_file,
+}
+import ./recording { Event, Header }
+import ./samples { mapping }
+
+with scenarios
+
+fn set_status(start_time: Int = 500, mapped_bytes: Int = 4096) {
+  write_file("/proc/7/stat", "7 (my (game) 2) S {"0 ".repeat(18)}{start_time} {mapped_bytes} 1 0\n")
+}
+
+// The game has a heap of 4 MiB, and a movie of 2 MiB.
+fn set_touched(heap_kib: Int, movie_kib: Int = 0) {
+  write_file(
+    "/proc/7/smaps",
+    mapping("1000", "[heap]", 4096, heap_kib) + mapping("2000", "/movie", 2048, movie_kib),
+  )
+}
+
+fn with_game(scene: fn()) {
+  scenarios.run(main, autostart: false, settings: ["HOME=/home/tester"], () => {
+    Exec.register("dd", Script { steps: [:read_to_end] })
+    set_status()
+    set_touched(1024)
+    scene()
+  })
+}
+
+fn start_recording() -> HostProcess { start_command("record 7 -o run -w 3s -w 1s -w 3s") }
+
+fn finish(recorder: HostProcess) {
+  recorder.close_input()
+  expect recorder.wait_for_exit(1s) == 0
+}
+
+// Lists the recording's events, each with its time in tenths of a second.
+fn recorded() -> Text {
+  lines = (read_file("run") else panic("there's no recording")).lines()
+  lines[1..]
+    .map(line => {
+      event = json.decode<Event>(line)
+      what = match event.what {
+        :mark(mark) => "<{mark.scene}>"
+        :clear => "clear"
+        :reading(reading) => "read{reading.window_ms}"
+        :end => "end"
+      }
+
+      "{what}@{(event.at_ms + 50) / 100}"
+    })
+    .join(" ")
+}
+
+test "the flags are cleared once for each sweep, and read at each length" {
+  with_game(() => {
+    recorder = start_recording()
+    wait(4.5s)
+    finish(recorder)
+    expect recorded() == "clear@0 read1000@10 read3000@30 clear@30 read1000@40 end@45"
+    expect json.decode<Header>((read_file("run") else "").lines()[0])
+      == Header { program: "my (game) 2", pid: 7, windows_ms: [1000, 3000], first_scene: "start" }
+    expect Exec.calls[1] == ["dd", "bs=1", "status=none", "of=/proc/7/clear_refs"]
+    expect Exec.stdin_of(1) == "14"
+  })
+}
+
+test "a mark is written before the window that it cuts, and a new sweep begins" {
+  with_game(() => {
+    recorder = start_recording()
+    wait(1.2s)
+    recorder.type_text("dark ")
+    wait(300ms)
+    recorder.type_text("cave \r\n\n")
+    wait(1.2s)
+    recorder.type_text("credits")
+    finish(recorder)
+    expect recorded()
+      == "clear@0 read1000@10 <dark cave>@15 <scene 2>@15 read3000@15 clear@15 read1000@25 "
+        + "<credits>@27 end@27"
+  })
+}
+
+test "a mark that comes while the flags are being read is written first" {
+  with_game(() => {
+    recorder = start_recording()
+    wait(500ms)
+    scenarios.set_disk_fault(:stalled("/proc/7/smaps"))
+    wait(1s)
+    recorder.type_text("cave\n")
+    wait(500ms)
+    scenarios.set_disk_fault(:ok)
+    wait(500ms)
+    finish(recorder)
+
+    // The fake disk decides just when the stalled read goes on, so this leaves out the times.
+    expect recorded().words().map(event => event.cut('@').0).join(" ")
+      == "clear <cave> read1000 clear end"
+  })
+}
+
+test "a signal finishes the recording, which then survives a power cut" {
+  with_game(() => {
+    recorder = start_recording()
+    wait(1.5s)
+    recorder.signal(each(:int, :term, :hup))
+    expect recorder.wait_for_exit(1s) == 0
+    scenarios.power_loss()
+    expect recorded() == "clear@0 read1000@10 end@15"
+  })
+}
+
+test "nothing is recorded of a game that's gone, exiting or replaced" {
+  with_game(() => {
+    recorder = start_recording()
+    wait(1.5s)
+    match each("gone", "exiting", "replaced") {
+      "gone" => for name in ["stat", "smaps"] { remove_file("/proc/7/{name}") }
+      "exiting" => set_status(mapped_bytes: 0)
+      else => set_status(start_time: 900)
+    }
+
+    expect recorder.wait_for_exit(2s) == 0 and recorder.stderr().contains("the game has ended")
+    expect recorded() == "clear@0 read1000@10 end@30"
+  })
+}
+
+fn refusal(message: Str) -> CommandResult {
+  CommandResult { exit_code: 2, stderr: "touched: {message}\n" }
+}
+
+test "a second recorder is refused before it clears the first one's flags" {
+  with_game(() => {
+    recorder = start_recording()
+    wait(500ms)
+    clears = Exec.calls.size
+    expect run_command("record 7 -o other") == refusal("process 7 is already being recorded")
+    expect Exec.calls.size == clears and read_file("other") is none
+    finish(recorder)
+  })
+}
+
+test "if the flags can't be cleared, no window is recorded" {
+  with_game(() => {
+    recorder = start_recording()
+    wait(1.5s)
+    Exec.register("dd", Script { code: 1, steps: [:read_to_end, :stderr("dd: denied\n")] })
+    expect recorder.wait_for_exit(2s) == 2
+    expect recorded() == "clear@0 read1000@10 read3000@30 clear@30"
+    expect run_command("record 7 -o other")
+      == refusal("can't clear the page flags of process 7: dd: denied")
+    expect read_file("other") is none
+  })
+}
+
+test "record refuses a missing process, an existing file and a bad length" {
+  with_game(() => {
+    write_file("run", "precious")
+    expect run_command("record 8 -o other")
+      == refusal("process 8 isn't running, or has no memory to measure")
+    expect run_command("record 7 -o run") == refusal("run: it already exists")
+    expect read_file("run") == "precious"
+    expect run_command("record 7 -o other -w {each("0s", "1.5ms")}").exit_code == 2
+  })
+}

@@ -1,0 +1,83 @@
+// Measures a game in sweeps. A sweep clears the flags once, and reads them back as each window's
+// length is reached, so its windows all begin together and each includes the shorter ones.
+import tasks
+import ./game { Game }
+import ./marks { Marks }
+import ./recording { Event, Header, Lengths, Mark, Millis, Reading, What, Writer }
+
+pub type Ending = stopped | game_ended
+
+// How long to wait after a reading for a mark that's already on its way.
+const mark_delay = 5ms
+
+type Recorder { writer: Writer, marks: Marks, began: MonotonicTime }
+
+fn Recorder.note(self, take what: What) {
+  @writer.add(Event { at_ms: (Clock.monotonic() - @began).ms(), what })
+}
+
+// Waits up to `limit` for the tester, and returns whether the scene changed.
+fn Recorder.note_marks(edit self, limit: Duration) -> Bool {
+  scenes = @marks.wait(limit)
+  for scene in scenes {
+    @note(:mark(Mark { scene }))
+    Log.line("scene: {scene}")
+  }
+
+  not scenes.is_empty()
+}
+
+fn Recorder.should_stop(self) -> Bool { @marks.has_ended or tasks.is_canceled() }
+
+// Returns whether the scene changed before the deadline.
+fn Recorder.wait_until(edit self, deadline: MonotonicTime) -> Bool {
+  while Clock.monotonic() < deadline and not @should_stop() {
+    if @note_marks(deadline - Clock.monotonic()) { return true }
+  }
+
+  false
+}
+
+// Returns why the recording is over, if it is. A scene change ends the sweep early, so that the new
+// scene is measured from its start.
+fn Recorder.sweep(edit self, game: Game, windows_ms: [Millis]) -> Ending? {
+  @note(:clear)
+  if not game.clear_flags() { return :game_ended }
+  cleared = Clock.monotonic()
+  for window_ms in windows_ms {
+    changed_before = @wait_until(cleared + Duration.from_ms(window_ms))
+    if @should_stop() { return :stopped }
+    memory = game.read_flags() else return :game_ended
+
+    // Reading a large game takes a while. A mark that came meanwhile has to be written first, or
+    // the window would pass for valid.
+    changed_during = @note_marks(mark_delay)
+    if tasks.is_canceled() { return :stopped }
+    @note(:reading(Reading { window_ms, memory }))
+    if changed_before or changed_during { break }
+  }
+
+  if @should_stop() { :stopped } else { none }
+}
+
+// Records until standard input ends, the game does, or the task is canceled.
+pub fn record(game: Game, path: Path, windows_ms: Lengths, first_scene: Str) -> Ending {
+  header = Header { program: game.program, pid: game.pid, windows_ms, first_scene }
+  var recorder = Recorder {
+    writer: Writer.create(path, header),
+    marks: Marks.new(),
+    began: Clock.monotonic(),
+  }
+
+  Log.line("recording {game.program}. Enter a name at each scene change, and Ctrl-D to stop")
+  loop {
+    ending = recorder.sweep(game, windows_ms) catch e {
+      if not tasks.is_canceled() { fail e }
+      some(Ending.stopped)  // Ctrl-C interrupted a call.
+    } else continue
+
+    recorder.note(:end)
+    tasks.uncanceled(forever, () => recorder.writer.sync())
+    return ending
+  }
+}
