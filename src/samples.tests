@@ -1,4 +1,6 @@
 // Made-up input for the other tests.
+import ./memory { Snapshot, Usage }
+import ./recording { Millis, Reading }
 
 // One mapping as the kernel prints it, with amounts in KiB.
 pub fn mapping(
@@ -21,4 +23,11 @@ pub fn mapping(
     VmFlags: {flags}
 
     """
+}
+
+// A window whose regions are each a name, the bytes loaded and the bytes touched.
+pub fn window(window_ms: Millis, regions: [(Str, Int, Int)]) -> Reading {
+  var memory = Snapshot.new()
+  for (region, loaded, touched) in regions { memory.add(region, Usage { loaded, touched }) }
+  Reading { window_ms, memory }
 }
