@@ -1,6 +1,6 @@
 // Follows a recording's events, and decides which windows are valid. That goes by the order of the
 // events and not by their times, so two events in the same millisecond can't be confused.
-import ./recording { Millis }
+import ./recording { Damaged, Millis }
 
 // The stretch of play that one reading covers.
 pub data Span {
@@ -33,23 +33,24 @@ pub type Timeline {
     sweep.scene == @scene and every mark in @marks { mark <= sweep.from }
   }
 
-pub table Disorder | message: Str {
-  time_goes_back   | "its time is before the last event's"
-  never_cleared    | "the flags were read before they were cleared"
-}
-
 pub fn Timeline.new(first_scene: Str) -> Timeline { Timeline { scene: first_scene } }
+
+pub spec fn Timeline.has_changed_since_clear(self) -> Bool { @marks.size > @marks_at_clear.size }
 
 pub fn Timeline.advance(edit self, to: Millis) {
   claim fails == (to < old @now)
   claim if succeeds { @now == to }
 
-  if to < @now { fail Disorder.time_goes_back }
+  if to < @now {
+    fail Damaged { reason: "its time is before the last event's" }
+  }
+
   @now = to
 }
 
 pub fn Timeline.mark(edit self, scene: Str) {
   claim @scene == scene and @marks == old @marks + [@now]
+  claim @has_changed_since_clear()
 
   if edit @sweep is some(sweep) { sweep.is_crossed = true }
   @scene = scene
@@ -57,7 +58,7 @@ pub fn Timeline.mark(edit self, scene: Str) {
 }
 
 pub fn Timeline.clear(edit self) {
-  claim @marks_at_clear == @marks
+  claim not @has_changed_since_clear()
 
   @sweep = Sweep { scene: @scene, from: @now, is_crossed: false }
   @marks_at_clear = proof_only(@marks)
@@ -66,14 +67,12 @@ pub fn Timeline.clear(edit self) {
 // Returns the window that ends now.
 pub fn Timeline.read(edit self) -> Span {
   claim fails == (@sweep is none)
-
-  // It's valid exactly if no change has been marked since the flags were cleared.
-  claim if succeeds { result.is_valid == (@marks.size == @marks_at_clear.size) }
+  claim if succeeds { result.is_valid == not @has_changed_since_clear() }
   claim if succeeds and result.is_valid {
     result.scene == @scene and @valid_spans == old @valid_spans + [(result.from, result.to)]
   }
 
-  sweep = @sweep else fail Disorder.never_cleared
+  sweep = @sweep else fail Damaged { reason: "the flags were read before they were cleared" }
   span = Span { scene: sweep.scene, from: sweep.from, to: @now, is_valid: not sweep.is_crossed }
   if span.is_valid {
     @valid_spans = proof_only(@valid_spans + [(span.from, span.to)])

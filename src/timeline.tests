@@ -20,7 +20,7 @@ test "within one millisecond, the order of a mark and a clear decides" {
 
 test "events that are out of order are refused" {
   var timeline = Timeline.new("menu")
-  expect timeline.read() fails :never_cleared
+  expect timeline.read() fails Damaged { reason: "the flags were read before they were cleared" }
   timeline.advance(5)
-  expect timeline.advance(4) fails :time_goes_back
+  expect timeline.advance(4) fails Damaged { reason: "its time is before the last event's" }
 }

@@ -1,0 +1,130 @@
+// Sorts a recording's windows into its scenes. Visits to a scene of the same name are pooled.
+import ./memory { Amount }
+import ./recording { Damaged, Event, Header, Millis, Reading }
+import ./tally { Tally }
+import ./timeline { Span, Timeline }
+
+pub data Scene {
+  tally: Tally = Tally.new(),
+  visits: Size = 0,
+  played_ms: Millis = 0,
+  watched_ms: Millis = 0,                  // the part of that which valid windows cover
+  lasted_ms: Map<Millis, Millis> = Map(),  // the longest that a window of each length really took
+  unmeasured: Amount = 0,
+  discarded: Size = 0,  // windows that began here and crossed a scene change
+  touched_in_discarded: Set<Text> = Set(),
+}
+
+pub type Playtest {
+  pub readonly header: Header,
+  pub readonly timeline: Timeline,
+  pub readonly scenes: Map<Text, Scene> = Map(),
+  pub readonly whole: Tally = Tally.new(),
+  pub readonly has_ended: Bool = false,
+  watched_until: Millis = 0,
+}
+
+spec fn Playtest.windows_of(self, name: Text) -> [Reading] {
+  if @scenes.get(name) is some(scene) { scene.tally.windows } else { [] }
+}
+
+spec fn Playtest.has_windows_of(self, other: Playtest) -> Bool {
+  identical(@whole.windows, other.whole.windows)
+    and every name: Text { identical(@windows_of(name), other.windows_of(name)) }
+}
+
+// Whether it has all of `before`'s windows, and one more in that scene and in the whole.
+spec fn Playtest.has_added(self, before: Playtest, scene: Text, window: Reading) -> Bool {
+  identical(@whole.windows, before.whole.windows + [window])
+    and identical(@windows_of(scene), before.windows_of(scene) + [window])
+    and every name: Text {
+      name == scene or identical(@windows_of(name), before.windows_of(name))
+    }
+}
+
+pub fn Playtest.new(header: Header) -> Playtest {
+  claim result.whole.windows.is_empty() and every name: Text { result.windows_of(name).is_empty() }
+
+  var playtest = Playtest { header, timeline: Timeline.new(header.first_scene) }
+  playtest.scenes[header.first_scene] = Scene { visits: 1 }
+  playtest
+}
+
+fn Scene.keep(edit self, window: Reading, span: Span, watched_until: Millis) {
+  @tally.add(window)
+  @watched_ms += span.to - max(span.from, watched_until)  // A sweep's windows overlap.
+  @lasted_ms[window.window_ms] = max(@lasted_ms.get(window.window_ms) else 0, span.to - span.from)
+  @unmeasured = max(@unmeasured, window.memory.unmeasured)
+}
+
+// A discarded window counts toward no figure. But a file that's only used as scenes change would be
+// called cold, so the report has to be able to warn of that.
+fn Scene.discard(edit self, window: Reading) {
+  @discarded += 1
+  for region, usage in window.memory.regions {
+    if usage.touched > 0 { @touched_in_discarded.add(region) }
+  }
+}
+
+fn Playtest.add_window(edit self, window: Reading) {
+  if not @header.windows_ms.has(window.window_ms) {
+    fail Damaged { reason: "the header has no window of {window.window_ms} ms" }
+  }
+
+  span = @timeline.read()
+  edit scene = @scenes.get_or_insert(span.scene, Scene {})
+  if not span.is_valid { return scene.discard(window) }
+  scene.keep(window, span, @watched_until)
+  @whole.add(window)
+  @watched_until = span.to
+}
+
+pub fn Playtest.add(edit self, event: Event) {
+  claim if succeeds {
+    match event.what {
+      :mark(mark) => @timeline.has_changed_since_clear() and @timeline.scene == mark.scene
+      :clear => not @timeline.has_changed_since_clear() and @timeline.scene == old @timeline.scene
+      :reading(_) | :end => @timeline.scene == old @timeline.scene
+        and @timeline.has_changed_since_clear() == (old @timeline).has_changed_since_clear()
+    }
+  }
+
+  // A window counts once, toward the scene that's being played, unless it crossed a scene change.
+  claim if succeeds {
+    if event.what is :reading(window) and not @timeline.has_changed_since_clear() {
+      @has_added(old self, @timeline.scene, window)
+    } else {
+      @has_windows_of(old self)
+    }
+  }
+
+  if @has_ended {
+    fail Damaged { reason: "it comes after the recording's end" }
+  }
+
+  before = @timeline.now
+  @timeline.advance(event.at_ms)
+  @scenes.get_or_insert(@timeline.scene, Scene {}).played_ms += event.at_ms - before
+  match event.what {
+    :mark(mark) => {
+      @timeline.mark(mark.scene)
+      @scenes.get_or_insert(mark.scene, Scene {}).visits += 1
+    }
+    :clear => @timeline.clear()
+    :reading(window) => @add_window(window)
+    :end => @has_ended = true
+  }
+}
+
+pub data BadLine { line_number: Size, reason: Text }
+
+pub fn Playtest.load(path: Path) -> Playtest {
+  var reader = recording.Reader.open(path)
+  {
+    var playtest = Playtest.new(reader.header())
+    while reader.next_event() is some(event) { playtest.add(event) }
+    playtest
+  } catch Damaged(e) {
+    fail BadLine { line_number: reader.line_number, reason: e.reason }
+  }
+}
