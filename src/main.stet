@@ -1,24 +1,49 @@
 // touched record PID --out FILE
+// touched report FILE --budget SIZE
 import cli
 import exec
 import io
+import json
 import settings
 import sockets
 import system
+import ./findings
 import ./game { Game, Pid }
 import ./memory
+import ./playtest { Playtest }
 import ./recorder
 import ./recording { Lengths }
 import ./smaps
+import ./tally { MinWindows }
 
 // Measures how much of a running game's memory each scene really uses.
 type Command =
   | record(pid: Pid, Record)  // measure a game, and take each line of input as a new scene's name
+  | report(file: cli.File, Report)  // judge a recording, and exit with 1 if a scene is over budget
 
 data Record {
   out: cli.File,          // the recording to make, which mustn't exist yet
   windows: List<Window>,  // a window length, once for each (default: 100ms 300ms 1s 3s 10s)
   scene: Text = "start",  // the scene that the game is in now
+}
+
+data Report {
+  budget: Budget,               // the most memory that a scene may touch, such as 512M or 4.5G
+  min_windows: MinWindows = 3,  // a scene with fewer of the longest windows is undersampled
+}
+
+type Budget { bytes: memory.Amount }
+
+Budget is Shown {
+  fn text(self) -> Text { "{@bytes}" }
+}
+
+Budget is FromText {
+  misfit = "has to be a size, such as 512M or 4.5G"
+
+  fn read(text: Str) -> Budget? {
+    Budget { bytes: try memory.Amount.of(try settings.SizeBase.binary.parse_size(text)) }
+  }
 }
 
 type Window = Duration
@@ -29,6 +54,8 @@ Command is cli.Cli
 Record is cli.Cli {
   out as "-o --out FILE", windows as "-w --window LENGTH", scene as "--scene NAME"
 }
+
+Report is cli.Cli { budget as "-b --budget SIZE" }
 
 const default_windows_ms: Lengths = [100, 300, 1000, 3000, 10_000]
 
@@ -66,6 +93,19 @@ fn record(pid: Pid, out: Path, windows_ms: Lengths, scene: Str) -> u8 {
   0
 }
 
+fn report(file: cli.File, options: Report) -> u8 {
+  loaded = Playtest.load(file.path()) catch e {
+    return report_error(match e {
+      playtest.BadLine(bad) => "{file.text()}: line {bad.line_number}: {bad.reason}"
+      io.Error(failure) => failure.unquoted()
+    })
+  }
+
+  found = findings.judge(loaded, options.budget.bytes, options.min_windows)
+  Console.print(json.encode(found))
+  if found.is_over_budget() { 1 } else { 0 }
+}
+
 fn main() -> u8 {
   command = cli.read<Command>("touched") catch e { return cli.report(e) }
   match command {
@@ -77,5 +117,6 @@ fn main() -> u8 {
 
       exit_code
     }
+    :report(file, options) => report(file, options)
   }
 }

@@ -167,3 +167,45 @@ test "record refuses a missing process, an existing file and a bad length" {
     expect run_command("record 7 -o other -w {each("0s", "1.5ms")}").exit_code == 2
   })
 }
+
+test "report exits with 1 just when a scene is over the budget" {
+  with_game(() => {
+    recorder = start_recording()
+    wait(1.5s)
+    finish(recorder)
+    expect run_command("report run --budget 1M").exit_code == 0
+    over = run_command("report run --budget 1048575")
+    expect over.exit_code == 1
+    expect json.parse(over.stdout).at("scenes").item(0).at("verdict").text() == "over_budget"
+  })
+}
+
+test "a recording whose recorder was killed is reported as far as it goes" {
+  with_game(() => {
+    recorder = start_recording()
+    wait(3.5s)
+    recorder.signal(:kill)
+    found = json.parse(run_command("report run -b 1M --min-windows 1").stdout)
+    expect not found.at("is_complete").bool()
+    expect found.at("cold_files").item(0).at("name").text() == "/movie"
+  })
+}
+
+test "report refuses a missing or damaged recording, and a bad budget" {
+  with_game(() => {
+    expect run_command("report run -b 1M") == refusal("run: no such file or folder")
+    write_file("run", "")
+    expect run_command("report run -b 1M") == refusal("run: line 1: it isn't a recording")
+    write_file("run", concat([
+      `{"program":"game","pid":7,"windows_ms":[100],"first_scene":"menu"}`,
+      "\n",
+      `{"at_ms":9,"what":{"type":"clear"}}`,
+      "\n",
+      `{"at_ms":8,"what":{"type":"end"}}`,
+      "\n",
+    ]))
+    expect run_command("report run -b 1M")
+      == refusal("run: line 3: its time is before the last event's")
+    expect run_command("report run -b lots").stderr.contains("has to be a size")
+  })
+}
