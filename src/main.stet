@@ -15,6 +15,7 @@ import ./recorder
 import ./recording { Lengths }
 import ./smaps
 import ./tally { MinWindows }
+import ./text_report
 
 // Measures how much of a running game's memory each scene really uses.
 type Command =
@@ -30,8 +31,11 @@ data Record {
 data Report {
   budget: Budget,               // the most memory that a scene may touch, such as 512M or 4.5G
   min_windows: MinWindows = 3,  // a scene with fewer of the longest windows is undersampled
+  top: Top = 15,                // how many regions to show in each list
+  json: Bool,                   // print JSON, which has every region
 }
 
+type Top = Int where it >= 1
 type Budget { bytes: memory.Amount }
 
 Budget is Shown {
@@ -102,7 +106,16 @@ fn report(file: cli.File, options: Report) -> u8 {
   }
 
   found = findings.judge(loaded, options.budget.bytes, options.min_windows)
-  Console.print(json.encode(found))
+  output = if options.json {
+    json.encode(found) + "\n"
+  } else {
+    text_report.render(found, options.top)
+  }
+
+  io.write_stdout(output) catch e {
+    return report_error("the report is incomplete: {e.unquoted()}")
+  }
+
   if found.is_over_budget() { 1 } else { 0 }
 }
 

@@ -174,7 +174,7 @@ test "report exits with 1 just when a scene is over the budget" {
     wait(1.5s)
     finish(recorder)
     expect run_command("report run --budget 1M").exit_code == 0
-    over = run_command("report run --budget 1048575")
+    over = run_command("report run --budget 1048575 --json")
     expect over.exit_code == 1
     expect json.parse(over.stdout).at("scenes").item(0).at("verdict").text() == "over_budget"
   })
@@ -185,7 +185,7 @@ test "a recording whose recorder was killed is reported as far as it goes" {
     recorder = start_recording()
     wait(3.5s)
     recorder.signal(:kill)
-    found = json.parse(run_command("report run -b 1M --min-windows 1").stdout)
+    found = json.parse(run_command("report run -b 1M --min-windows 1 --json").stdout)
     expect not found.at("is_complete").bool()
     expect found.at("cold_files").item(0).at("name").text() == "/movie"
   })

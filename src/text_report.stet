@@ -1,0 +1,163 @@
+// Lays out the findings for a terminal: the verdicts, what stayed cold, and then each scene.
+import printf
+import unicode
+import ./findings { ColdRegion, Findings, Point, SceneFindings }
+import ./memory { Amount }
+import ./recording { Millis }
+
+const bar_width = 24
+const discarded_warning = "but touched in a discarded window"
+
+// Names come from the game and the tester, and mustn't be able to control the terminal.
+fn safe(name: Str) -> Text { printf.replace_control_chars(name) }
+
+fn size(amount: Int?) -> Text { printf.format_size(amount else return "-", :binary) }
+
+fn length(ms: Millis?) -> Text { "{Duration.from_ms(ms else return "-")}" }
+
+fn seconds(ms: Millis) -> Text { "{(F64(ms) / 1000.0).to_fixed(1)}s" }
+
+fn indented(table_text: Str) -> Text { table_text.lines().map(line => "  {line}\n").join("") }
+
+fn verdict(scene: SceneFindings, budget: Amount) -> Text {
+  match scene.verdict {
+    :over_budget => {
+      touched = scene.touched else panic("it takes a window to be over the budget")
+      "OVER by {size(touched - budget)}{if scene.is_undersampled { ", undersampled" } else { "" }}"
+    }
+    :within_budget => "within budget"
+    :unknown => "undersampled"
+  }
+}
+
+fn summary(found: Findings) -> Text {
+  var rows: List<List<Text>> = [["Scene", "Played", "Loaded", "Touched", "Verdict"]]
+  for scene in found.scenes {
+    var outcome = verdict(scene, found.budget)
+    if scene.unmeasured > 0 {
+      outcome += " (leaves out {size(scene.unmeasured)} unmeasured)"
+    }
+
+    rows.push([
+      scene.name,
+      seconds(scene.played_ms),
+      size(scene.loaded),
+      size(scene.touched),
+      outcome,
+    ])
+  }
+
+  unicode.format_table(rows, [:left, :right, :right, :right])
+}
+
+// Cold regions were all loaded in the same windows, so their sizes can be added.
+fn total_size(cold: [ColdRegion]) -> Text {
+  "{size(cold.sum(region => region.loaded))} in {cold.size.with_noun("region", "regions")}"
+}
+
+fn cold_list(title: Str, cold: [ColdRegion], top: Int) -> Text {
+  if cold.is_empty() { return "{title}: none\n" }
+  rows = cold.first_items(top).map(region => {
+    var row: List<Text> = [size(region.loaded), region.name]
+    if region.touched_in_discarded { row.push(discarded_warning) }
+    row
+  })
+
+  var text = "{title}:\n" + indented(unicode.format_table(rows, [:right]))
+  if cold.size > top { text += "  and another {total_size(cold[top..])}\n" }
+  text
+}
+
+fn cold_throughout(found: Findings, top: Int) -> Text {
+  if found.is_undersampled {
+    return "The whole recording is undersampled, so nothing is called cold.\n"
+  }
+
+  var text = cold_list("Files cold throughout", found.cold_files, top)
+    + "\n"
+    + cold_list("Other memory cold throughout", found.cold_other, top)
+  if found.scenes.any(scene => scene.is_undersampled)
+      and not (found.cold_files + found.cold_other).is_empty() {
+    text += "\nThe undersampled scenes may use some of this.\n"
+  }
+
+  text
+}
+
+fn bar(touched: Amount, full: Amount) -> Text {
+  if touched == 0 { return "" }
+  "#".repeat((touched * bar_width).ceil_div(full))
+}
+
+// A full bar is everything that the scene had loaded.
+fn curve_table(curve: [Point], loaded: Amount) -> Text {
+  var rows: List<List<Text>> = [["Window", "Count", "Lasted", "Touched"]]
+  for point in curve {
+    var row: List<Text> = [
+      length(point.window_ms),
+      "{point.windows}",
+      length(point.lasted_ms),
+      size(point.touched),
+    ]
+    if point.touched is some(touched) { row.push("|{bar(touched, loaded).pad_end(bar_width)}|") }
+    rows.push(row)
+  }
+
+  indented(unicode.format_table(rows, [:right, :right, :right, :right]))
+}
+
+fn cold_label(region: ColdRegion) -> Text {
+  warning = if region.touched_in_discarded { ", {discarded_warning}" } else { "" }
+  "{region.name} (cold{warning})"
+}
+
+fn region_table(scene: SceneFindings, top: Int) -> Text {
+  labels = Map.of(scene.cold, region => (region.name, cold_label(region)))
+  var heading: List<Text> = ["Loaded"]
+  for point in scene.curve { heading.push(length(point.window_ms)) }
+  var rows: List<List<Text>> = [heading + ["Region"]]
+  for region in scene.regions.first_items(top) {
+    var row: List<Text> = [size(region.loaded)]
+    for touched in region.curve { row.push(size(touched)) }
+    row.push(labels.get(region.name) else region.name)
+    rows.push(row)
+  }
+
+  var text = indented(unicode.format_table(rows, List.filled(heading.size, unicode.Align.right)))
+  hidden = scene.regions.size - top
+  if hidden > 0 {
+    text += "  and {hidden.with_noun("more region", "more regions")}\n"
+  }
+
+  text
+}
+
+fn scene_section(scene: SceneFindings, found: Findings, top: Int) -> Text {
+  var text = "== {safe(scene.name)}: {verdict(scene, found.budget)} ==\n"
+  text += "Played for {seconds(scene.played_ms)} in {scene.visits.with_noun("visit", "visits")}. "
+  text += "Valid windows cover {seconds(scene.watched_ms)}, "
+  text += "with {scene.discarded_windows} discarded.\n"
+  if scene.is_undersampled {
+    needed = found.sampling.min_windows.with_noun("valid window", "valid windows")
+    text += "It needs {needed} of {length(found.sampling.longest_ms)} before anything is called cold.\n"
+  } else {
+    text += "Cold here: {total_size(scene.cold)}.\n"
+  }
+
+  loaded = scene.loaded else return text
+  "{text}\n{curve_table(scene.curve, loaded)}\n{region_table(scene, top)}"
+}
+
+// Each list of regions shows only the `top` largest.
+pub fn render(found: Findings, top: Int) -> Text {
+  require top >= 1
+
+  var text = "Memory touched by {safe(found.program)}, against a budget of {size(found.budget)}\n"
+  if not found.is_complete {
+    text += "The recording was cut short, or is still being made.\n"
+  }
+
+  text += "\n{summary(found)}\n{cold_throughout(found, top)}"
+  for scene in found.scenes { text += "\n{scene_section(scene, found, top)}" }
+  text
+}
