@@ -1,0 +1,55 @@
+#!/usr/bin/env python3
+# Records a process with nearly as many mappings as Linux allows by default, and reports on an
+# hour's recording of a game with 1,500 regions.
+import json
+import mmap
+import os
+import subprocess
+import time
+from pathlib import Path
+
+PROGRAM = os.environ["PROGRAM"]
+os.environ["HOME"] = os.getcwd()
+
+
+def report(path, *options):
+    return subprocess.check_output([PROGRAM, "report", path, "-b", "1G", *options], text=True)
+
+
+# Neighbours differ in their protection, so the kernel can't merge them.
+blocks = []
+for index in range(60_000):
+    protection = mmap.PROT_READ | mmap.PROT_WRITE | (mmap.PROT_EXEC if index % 2 else 0)
+    blocks.append(mmap.mmap(-1, 4096, flags=mmap.MAP_PRIVATE, prot=protection))
+    blocks[-1][0] = 1
+
+command = [PROGRAM, "record", str(os.getpid()), "-o", "wide", "-w", "100ms"]
+recorder = subprocess.Popen(command, stdin=subprocess.PIPE)
+deadline = time.monotonic() + 50
+while not Path("wide").exists() or Path("wide").read_bytes().count(b'"clear"') < 4:
+    assert time.monotonic() < deadline, "the recorder made no progress"
+    time.sleep(0.2)
+recorder.stdin.close()
+assert recorder.wait() == 0
+assert report("wide", "--top", "100000").count("(cold)") > 59_000
+
+lengths = [100, 300, 1000, 3000, 10_000]
+regions = {f"/game/{n}.pak": {"loaded": 8192, "touched": n % 2 * 4096} for n in range(1500)}
+total = {"loaded": 1500 * 8192, "touched": 750 * 4096}
+memory = {"total": total, "unmeasured": 0, "regions": regions}
+with open("long", "w") as out:
+
+    def add(at_ms, **what):
+        print(json.dumps({"at_ms": at_ms, "what": what}), file=out)
+
+    header = {"program": "game", "pid": 7, "windows_ms": lengths, "first_scene": "level 0"}
+    print(json.dumps(header), file=out)
+    for sweep in range(360):
+        add(sweep * 10_000, type="mark", scene=f"level {sweep // 12}")
+        add(sweep * 10_000, type="clear")
+        for length in lengths:
+            add(sweep * 10_000 + length, type="reading", window_ms=length, memory=memory)
+
+found = json.loads(report("long", "--json"))
+assert len(found["cold_files"]) == 750
+assert [scene["touched"] for scene in found["scenes"]] == [750 * 4096] * 30
