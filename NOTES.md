@@ -13,3 +13,15 @@
 5. A short scene is marked as undersampled, and is never passed as within budget.
 6. Memory that the game keeps using doesn't read as untouched.
 7. A playtest isn't lost: a recording is never overwritten, and one that was cut short can still be reported.
+
+## Other rules
+- A scene change happens when its line arrives. Naming the current scene again is a change too, and visits to scenes of the same name are pooled.
+- An empty line marks a scene called `scene N`, where it's the Nth mark. The first scene is `start` unless `--scene` names it.
+- The windows of a sweep share one clear. A mark begins a new sweep at once, and the window that's open when the recording ends is dropped.
+- An undersampled scene is still over budget if one of its windows is. Its valid windows count toward what's cold throughout. A scene that's only undersampled doesn't change the exit code.
+- A region is all the mappings of one path or kernel name, such as `[heap]`. An unnamed mapping is known by its start address, so it's a new region if that moves.
+- Loaded means in RAM or in swap. A mapping with no pages yet isn't listed. A cold region's size is the least that any valid window had loaded, and other loaded sizes are the most.
+- Shared memory has a path, but is listed as other memory and not as a file.
+- K, M and G in a budget are powers of 1,024, and a scene that touches exactly the budget is within it.
+- A recording's unfinished last line is ignored. Any other damaged line makes the report fail.
+- A user can have one recorder on a process at a time. The locks are empty files in ~/.cache/touched.

@@ -1,2 +1,61 @@
 # touched
-Measures how much of a running game's memory each scene really uses.
+Measures how much of a running game's memory each scene really uses, on Linux. While a tester plays, it clears the kernel's recently-used page flags, and reads them back after windows of several lengths. The report has a curve of touched memory for each scene and region, the scenes that are over a budget, and the loaded files that stayed cold.
+
+Build it with `stet release -o out/touched`. It needs `dd` on the PATH, and has to run as the game's user or as root.
+
+## Recording
+    touched record PID -o play.jsonl --scene menu
+
+At each scene change, enter the new scene's name. Ctrl-D, Ctrl-C or the game's exit ends the recording. The windows are 100ms, 300ms, 1s, 3s and 10s, unless you give your own, as in `-w 1s -w 30s`.
+
+Mark `loading` before a transition, and the next scene once it has loaded, so that loading counts toward neither scene. Start after the game has loaded, and stop before it quits, since a file is only cold throughout if it was loaded throughout.
+
+To mark scenes from a hotkey, run `mkfifo marks`, add `<> marks` to the command, and have the key run `echo forest > marks`.
+
+## Reporting
+    touched report play.jsonl --budget 4.5G
+
+It exits with 1 if a scene is over the budget, and with 2 for an error. `--top N` sets how many regions each list shows, and `--json` prints them all, in bytes.
+
+This tries both commands on a stand-in game, and takes 9 seconds:
+
+    mkdir -p tmp/demo && cd tmp/demo && cc -O1 -o game ../../test/game.c
+    (sleep 5; echo forest; sleep 4) | ./game > /dev/null &
+    sleep 1
+    (sleep 3.8; echo loading; sleep 0.4; echo forest; sleep 3.5) |
+      ../../out/touched record $! -o play.jsonl --scene menu -w 100ms -w 1s
+    ../../out/touched report play.jsonl --budget 40M --top 3
+
+Its report begins like this:
+
+    Memory touched by game, against a budget of 40.0 MiB
+
+    Scene    Played     Loaded   Touched  Verdict
+    menu       3.8s  113.4 MiB   3.2 MiB  within budget
+    loading    0.4s  113.4 MiB   3.2 MiB  undersampled
+    forest     3.5s  113.4 MiB  65.3 MiB  OVER by 25.3 MiB
+
+    Files cold throughout:
+      32.0 MiB  /home/ann/touched/tmp/demo/movies.pak
+
+Each scene then has its curve, and a row for each region. An amount is the most that any one valid window of that length touched. `Lasted` is the longest that such a window took, with the time to clear and read the flags, which is about 100 ms for a game of 8 GiB.
+
+## What it can't see
+- **A whole scene may touch more than its fullest window.** If a curve is still rising at its end, record again with a longer window.
+- **Cold means that no valid window saw a touch.** Nothing is measured in the moment between a last reading and the next clear, or after a scene's last valid window. The report says how much of each scene is covered, and warns if a discarded window saw a cold region touched.
+- **Only mapped files have names.** A file that the game reads into a buffer counts as that buffer. Memory that's freed before a reading is missed, and so are other processes.
+- **GPU and other device memory, and hugetlbfs pages,** have no usable flags. They're shown as unmeasured, and aren't in the verdict.
+- **Some memory reads too high.** A huge page counts whole, a page that's mapped twice counts twice, and a file such as the C library can read as touched because another process used it.
+- **A machine that's short of memory reads too low,** since the kernel then clears the flags itself. So does a game that another user is recording too.
+
+Each clear also resets the game's soft-dirty bits, if the kernel has them. That costs the game a minor fault for each page that it then writes, and would confuse a tool such as CRIU.
+
+## What's proved
+These hold for any sequence of recorded events:
+- A window counts once, toward the scene being played, unless a change was marked after its flags were cleared. Then it's in no scene's curves, verdict or cold regions.
+- Each touched amount on a curve, for a scene or a region, is one that a single valid window saw, and no valid window of that length saw more.
+- A scene is over budget exactly when one of its valid windows touched more than the budget.
+- A scene is undersampled exactly when it has too few valid windows of the given length. It's then never within budget, and has nothing cold.
+- Otherwise a region is cold exactly when it's in every valid window, untouched. The same goes for the whole recording.
+
+The rest is only tested. Choosing the longest length and copying those results into the report are compared with a plain model on generated playtests. Parsing, the recording file, the timing of marks and windows, the sizes of cold regions and the printed text have examples, some on a simulated machine. test/live.py checks the amounts on the real kernel, and that busy memory never reads as untouched. test/large.py tries 60,000 mappings, and an hour's recording.
