@@ -80,6 +80,18 @@ fn Playtest.add_window(edit self, window: Reading) {
 }
 
 pub fn Playtest.add(edit self, event: Event) {
+  // It only refuses an event that no recorder writes.
+  claim fails
+    == (old @has_ended
+      or event.at_ms < old @timeline.now
+      or (event.what is :reading(window)
+        and not (@header.windows_ms.has(window.window_ms) and (old @timeline).was_cleared())))
+  claim if succeeds {
+    @has_ended == (event.what is :end)
+      and @timeline.now == event.at_ms
+      and @timeline.was_cleared() == (event.what is :clear or (old @timeline).was_cleared())
+  }
+
   claim if succeeds {
     match event.what {
       :mark(mark) => @timeline.has_changed_since_clear() and @timeline.scene == mark.scene

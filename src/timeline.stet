@@ -35,6 +35,8 @@ pub type Timeline {
 
 pub fn Timeline.new(first_scene: Str) -> Timeline { Timeline { scene: first_scene } }
 
+pub spec fn Timeline.was_cleared(self) -> Bool { @sweep is not none }
+
 pub spec fn Timeline.has_changed_since_clear(self) -> Bool { @marks.size > @marks_at_clear.size }
 
 pub fn Timeline.advance(edit self, to: Millis) {
@@ -58,7 +60,7 @@ pub fn Timeline.mark(edit self, scene: Str) {
 }
 
 pub fn Timeline.clear(edit self) {
-  claim not @has_changed_since_clear()
+  claim @was_cleared() and not @has_changed_since_clear()
 
   @sweep = Sweep { scene: @scene, from: @now, is_crossed: false }
   @marks_at_clear = proof_only(@marks)
@@ -66,7 +68,7 @@ pub fn Timeline.clear(edit self) {
 
 // Returns the window that ends now.
 pub fn Timeline.read(edit self) -> Span {
-  claim fails == (@sweep is none)
+  claim fails == not @was_cleared()
   claim if succeeds { result.is_valid == not @has_changed_since_clear() }
   claim if succeeds and result.is_valid {
     result.scene == @scene and @valid_spans == old @valid_spans + [(result.from, result.to)]
