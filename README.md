@@ -31,12 +31,12 @@ Its report begins like this:
     Memory touched by game, against a budget of 40.0 MiB
 
     Scene    Played     Loaded   Touched  Verdict
-    menu       3.8s  113.4 MiB   3.2 MiB  within budget
-    loading    0.4s  113.4 MiB   3.2 MiB  undersampled
-    forest     3.5s  113.4 MiB  65.3 MiB  OVER by 25.3 MiB
+    menu       3.8s  113.3 MiB   3.2 MiB  within budget
+    loading    0.4s  113.3 MiB   3.2 MiB  undersampled
+    forest     3.5s  113.3 MiB  65.2 MiB  OVER by 25.2 MiB
 
     Files cold throughout:
-      32.0 MiB  /home/ann/touched/tmp/demo/movies.pak
+      32.0 MiB  …/tmp/demo/movies.pak
 
 Each scene then has its curve, and a row for each region. An amount is the most that any one valid window of that length touched. `Lasted` is the longest that such a window took, with the time to clear and read the flags, which is about 100 ms for a game of 8 GiB.
 
@@ -51,11 +51,11 @@ Each scene then has its curve, and a row for each region. An amount is the most 
 Each clear also resets the game's soft-dirty bits, if the kernel has them. That costs the game a minor fault for each page that it then writes, and would confuse a tool such as CRIU.
 
 ## What's proved
-These hold for any sequence of recorded events:
+These hold for any events that a recorder could write:
 - A window counts once, toward the scene being played, unless a change was marked after its flags were cleared. Then it's in no scene's curves, verdict or cold regions.
 - Each touched amount on a curve, for a scene or a region, is one that a single valid window saw, and no valid window of that length saw more.
 - A scene is over budget exactly when one of its valid windows touched more than the budget.
 - A scene is undersampled exactly when it has too few valid windows of the given length. It's then never within budget, and has nothing cold.
 - Otherwise a region is cold exactly when it's in every valid window, untouched. The same goes for the whole recording.
 
-The rest is only tested. Choosing the longest length and copying those results into the report are compared with a plain model on generated playtests. Parsing, the recording file, the timing of marks and windows, the sizes of cold regions and the printed text have examples, some on a simulated machine. test/live.py checks the amounts on the real kernel, and that busy memory never reads as untouched. test/large.py tries 60,000 mappings, and an hour's recording.
+The rest is only tested. Choosing the longest length and copying those results into the report are compared with a plain model on generated playtests. Parsing, the recording file, the timing of marks and windows, the sizes of cold regions and the printed text have examples, some on a simulated machine with disk faults and power cuts. test/live.py checks the amounts on the real kernel, and that busy memory never reads as untouched. test/large.py tries 60,000 mappings, and an hour's recording.

@@ -209,3 +209,20 @@ test "report refuses a missing or damaged recording, and a bad budget" {
     expect run_command("report run -b lots").stderr.contains("has to be a size")
   })
 }
+
+test "whatever fails while recording, what reached the disk can be reported" {
+  with_game(() => {
+    recorder = start_recording()
+    wait(500ms)
+    simulate(() => {
+      wait(3s)
+      recorder.type_text("cave\n")
+      wait(4s)
+      recorder.close_input()
+      _ = recorder.wait_for_exit(1m)
+    })
+
+    scenarios.power_loss()
+    expect run_command("report run -b 1M").exit_code == 0
+  })
+}

@@ -33,6 +33,7 @@ pub type Writer { file: io.File }
 pub fn Writer.create(path: Path, header: Header) -> Writer {
   file = io.create_new(path, replacing: none)
   file.add(json.encode(header) + "\n")
+  file.sync()
   io.sync_parent(path)
   Writer { file }
 }
@@ -49,12 +50,13 @@ pub data Damaged { reason: Text }
 
 pub fn Reader.open(path: Path) -> Reader { Reader { input: io.reader(path) } }
 
-// A last line with no newline is one that the recorder didn't finish, and is left out.
+// The recording ends before a last line with no newline, which the recorder didn't finish, or
+// before a line with zeros in it, which a power cut leaves where writes were lost.
 fn Reader.next_line(edit self) -> List<u8>? {
   @line_number += 1
   start = @input.position()
   line = try @input.read_until('\n')
-  if @input.position() - start > line.size { line } else { none }
+  if @input.position() - start > line.size and not line.has(0) { line } else { none }
 }
 
 pub fn Reader.header(edit self) -> Header {

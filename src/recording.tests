@@ -46,6 +46,12 @@ test "a recording that's cut at any byte reads back as the events that were fini
   }
 }
 
+test "a recording ends where a power cut left zeros, even if later lines survived" {
+  write_sample()
+  Fs.files["run"] = Fs.files["run"].replace("mark", [0, 0, 0, 0])
+  expect read_events() == events()[..2]
+}
+
 test "a damaged line isn't skipped" {
   write_sample()
   (good, bad) = each(
