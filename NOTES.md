@@ -23,5 +23,6 @@
 - Loaded means in RAM or in swap. A mapping with no pages yet isn't listed. A cold region's size is the least that any valid window had loaded, and other loaded sizes are the most.
 - Shared memory has a path, but is listed as other memory and not as a file.
 - K, M and G in a budget are powers of 1,024, and a scene that touches exactly the budget is within it.
+- `--json` prints one line, in the form of src/golden/report.json. Every member is always there, and is null if no valid window measured it. An undersampled scene that isn't over budget has the verdict `unknown`.
 - A recording ends before an unfinished last line, or one in which a power cut left zeros. Any other damaged line makes the report fail.
 - A user can have one recorder on a process at a time. The locks are empty files in ~/.cache/touched.

@@ -40,7 +40,10 @@ pub data Point { window_ms: Millis, windows: Size, lasted_ms: Millis?, touched: 
 // `curve` has an amount for each window length, or none if no such window had the region loaded.
 pub data Region { name: Text, loaded: Amount, curve: List<Amount?> }
 
-pub Findings is Json { writes_null = true }
+// `writes_null` doesn't reach the records inside a type, so each that has an optional says it.
+pub Findings is Json
+pub SceneFindings is Json { writes_null = true }
+pub Point is Json { writes_null = true }
 
 fn cold_regions(cold: Map<Text, Amount>, was_touched: fn(Text) -> Bool) -> List<ColdRegion> {
   cold

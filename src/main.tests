@@ -10,6 +10,9 @@ import ./samples { mapping }
 
 with scenarios
 
+const sample_recording: Str = embed "golden/recording.jsonl"
+const sample_report: Str = embed "golden/report.json"  // It has spaces only for the reader's sake.
+
 fn set_status(start_time: Int = 500, mapped_bytes: Int = 4096) {
   write_file("/proc/7/stat", "7 (my (game) 2) S {"0 ".repeat(18)}{start_time} {mapped_bytes} 1 0\n")
 }
@@ -177,6 +180,16 @@ test "report exits with 1 just when a scene is over the budget" {
     over = run_command("report run --budget 1048575 --json")
     expect over.exit_code == 1
     expect json.parse(over.stdout).at("scenes").item(0).at("verdict").text() == "over_budget"
+  })
+}
+
+// The recording is written out too, since a later release has to read today's recordings.
+test "the JSON report has every member, with null for what no valid window measured" {
+  with_game(() => {
+    write_file("run", sample_recording)
+    found = run_command("report run -b 500 --min-windows 1 --top 1 --json")
+    expect found
+      == CommandResult { exit_code: 1, stdout: sample_report.words().list().join("") + "\n" }
   })
 }
 
