@@ -5,13 +5,16 @@ import json
 import server/scenarios {
   CommandResult, HostProcess, read_file, remove_file, run_command, start_command, wait, write_file,
 }
-import ./recording { Event, Header }
+import sim
+import ./recording { Event, Header, What }
 import ./samples { mapping }
 
 with scenarios
 
 const sample_recording: Str = embed "golden/recording.jsonl"
 const sample_report: Str = embed "golden/report.json"  // It has spaces only for the reader's sake.
+
+type GameEnd = gone | exiting | replaced
 
 fn set_status(start_time: Int = 500, mapped_bytes: Int = 4096) {
   write_file("/proc/7/stat", "7 (my (game) 2) S {"0 ".repeat(18)}{start_time} {mapped_bytes} 1 0\n")
@@ -34,19 +37,49 @@ fn with_game(scene: fn()) {
   })
 }
 
+fn set_clear_time(time: Duration, exit_code: Int = 0) {
+  Exec.register("dd", Script { code: exit_code, steps: [:read_to_end, :sleep(time)] })
+}
+
+fn end_game(how: GameEnd) {
+  match how {
+    :gone => for name in ["stat", "smaps"] { remove_file("/proc/7/{name}") }
+    :exiting => set_status(mapped_bytes: 0)
+    :replaced => set_status(start_time: 900)
+  }
+}
+
 fn start_recording() -> HostProcess { start_command("record 7 -o run -w 3s -w 1s -w 3s") }
+
+const short_sweeps = "record 7 -o run -w 10ms -w 30ms --scene menu"
+const two_sweeps_ms = 110
+
+// Only clears and waits take time here, so a sweep takes exactly 50ms.
+fn record_for(elapsed_ms: Int) -> HostProcess {
+  sim.set_max_delay(0ms)
+  set_clear_time(15ms)
+  recorder = start_command(short_sweeps)
+  while not recorder.stderr().contains("recording") { wait(1ms) }
+  wait(Duration.from_ms(elapsed_ms))
+  recorder
+}
 
 fn finish(recorder: HostProcess) {
   recorder.close_input()
   expect recorder.wait_for_exit(1s) == 0
 }
 
+fn timed_events() -> List<Event> {
+  lines = (read_file("run") else panic("there's no recording")).lines()
+  lines[1..].map(line => json.decode<Event>(line))
+}
+
+fn recorded_events() -> List<What> { timed_events().map(event => event.what) }
+
 // Lists the recording's events, each with its time in tenths of a second.
 fn recorded() -> Text {
-  lines = (read_file("run") else panic("there's no recording")).lines()
-  lines[1..]
-    .map(line => {
-      event = json.decode<Event>(line)
+  timed_events()
+    .map(event => {
       what = match event.what {
         :mark(mark) => "<{mark.scene}>"
         :clear => "clear"
@@ -69,6 +102,35 @@ test "the flags are cleared once for each sweep, and read at each length" {
       == Header { program: "my (game) 2", pid: 7, windows_ms: [1000, 3000], first_scene: "start" }
     expect Exec.calls[1] == ["dd", "bs=1", "status=none", "of=/proc/7/clear_refs"]
     expect Exec.stdin_of(1) == "14"
+  })
+}
+
+test "by default there are five lengths, and a scene needs three windows of 10s" {
+  with_game(() => {
+    recorder = start_command("record 7 -o run --scene menu")
+    wait(30.5s)
+    recorder.type_text("cave\n")
+    wait(29.5s)
+    finish(recorder)
+    expect recorded()
+      .starts_with("clear@0 read100@1 read300@3 read1000@10 read3000@30 read10000@100 clear@100 ")
+    found = json.parse(run_command("report run -b 1M --json").stdout)
+    expect found.at("sampling").json() == `{"longest_ms":10000,"min_windows":3}`
+    expect found.at("scenes")
+        .items()
+        .map(scene => "{scene.at("name").text()} {scene.at("verdict").text()}")
+      == ["menu within_budget", "cave unknown"]
+  })
+}
+
+test "a window's length counts from the end of a slow clear, which is written before it begins" {
+  with_game(() => {
+    recorder = start_recording()
+    wait(1.5s)
+    set_clear_time(700ms)
+    wait(3.5s)
+    finish(recorder)
+    expect recorded() == "clear@0 read1000@10 read3000@30 clear@30 read1000@47 end@50"
   })
 }
 
@@ -117,16 +179,52 @@ test "a signal finishes the recording, which then survives a power cut" {
   })
 }
 
+// After a signal the recorder can't see marks any more, so it can't vouch for the open window.
+test "a signal at any moment ends the recording, and no window is written after it" {
+  with_game(() => {
+    signal_ms = each(0..two_sweeps_ms)
+    recorder = record_for(signal_ms)
+    recorder.signal(:int)
+    expect recorder.wait_for_exit(1s) == 0
+    events = timed_events()
+    expect events.last() == Event { at_ms: signal_ms, what: :end }
+    expect events.filter(event => event.what is :reading(_)).map(event => Int(event.at_ms))
+      == [30, 50, 80, 100].filter(at_ms => at_ms <= signal_ms)
+  })
+}
+
+test "a game that ends during a clear finishes the recording, though the clear fails" {
+  with_game(() => {
+    recorder = start_recording()
+    wait(1.5s)
+    set_clear_time(1s, exit_code: 1)
+    wait(2s)
+    end_game(each(GameEnd.all))
+    expect recorder.wait_for_exit(1s) == 0 and recorder.stderr().contains("the game has ended")
+    expect recorded() == "clear@0 read1000@10 read3000@30 clear@30 end@40"
+  })
+}
+
+test "a game that ends at any moment isn't cleared or measured again" {
+  with_game(() => {
+    recorder = record_for(each(0..two_sweeps_ms))
+    clears = Exec.calls.size
+    set_touched(0)
+    end_game(each(GameEnd.all))
+    expect recorder.wait_for_exit(1s) == 0 and Exec.calls.size == clears
+    events = recorded_events()
+    expect events.last() == :end
+    for event in events {
+      if event is :reading(reading) { expect reading.memory.total.touched == 1024 * 1024 }
+    }
+  })
+}
+
 test "nothing is recorded of a game that's gone, exiting or replaced" {
   with_game(() => {
     recorder = start_recording()
     wait(1.5s)
-    match each("gone", "exiting", "replaced") {
-      "gone" => for name in ["stat", "smaps"] { remove_file("/proc/7/{name}") }
-      "exiting" => set_status(mapped_bytes: 0)
-      else => set_status(start_time: 900)
-    }
-
+    end_game(each(GameEnd.all))
     expect recorder.wait_for_exit(2s) == 0 and recorder.stderr().contains("the game has ended")
     expect recorded() == "clear@0 read1000@10 end@30"
   })
@@ -134,6 +232,27 @@ test "nothing is recorded of a game that's gone, exiting or replaced" {
 
 fn refusal(message: Str) -> CommandResult {
   CommandResult { exit_code: 2, stderr: "touched: {message}\n" }
+}
+
+test "a game that ends during the very first clear leaves no recording" {
+  with_game(() => {
+    set_clear_time(1s, exit_code: 1)
+    recorder = start_recording()
+    wait(500ms)
+    end_game(each(GameEnd.all))
+    expect recorder.wait_for_exit(1s) == 2 and read_file("run") is none
+    expect recorder.stderr() == "touched: process 7 isn't running, or has no memory to measure\n"
+  })
+}
+
+test "a running game whose flags can't be read or understood is an error, and not an ending" {
+  with_game(() => {
+    recorder = start_recording()
+    wait(1.5s)
+    if each(true, false) { remove_file("/proc/7/smaps") } else { set_touched(4097) }
+    expect recorder.wait_for_exit(2s) == 2
+    expect recorded() == "clear@0 read1000@10"
+  })
 }
 
 test "a second recorder is refused before it clears the first one's flags" {

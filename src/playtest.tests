@@ -34,6 +34,24 @@ test "a window that crosses a scene change counts toward neither scene, and visi
   expect menu.touched_in_discarded.keys() == ["[heap]"] and playtest.has_ended
 }
 
+fn on_gpu(amount: Amount) -> What {
+  var reading = window(100, [("[heap]", 100, 0)])
+  reading.memory.add_unmeasured(amount)
+  :reading(reading)
+}
+
+test "a scene's unmeasured memory is the most that one of its valid windows had" {
+  playtest = play([
+    (0, :clear),
+    (100, on_gpu(20)),
+    (200, on_gpu(70)),
+    (300, on_gpu(30)),
+    (350, :mark(Mark { scene: "menu" })),
+    (400, on_gpu(90)),
+  ])
+  expect playtest.scenes["menu"].unmeasured == 70
+}
+
 test "events that no recorder writes are refused" {
   expect play([(0, :clear), (5, heap(5, 0))]) fails Damaged { .. }
   expect play([(0, :end), (5, :clear)]) fails Damaged { .. }
