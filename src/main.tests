@@ -6,7 +6,7 @@ import server/scenarios {
   CommandResult, HostProcess, read_file, remove_file, run_command, start_command, wait, write_file,
 }
 import sim
-import ./recording { Event, Header, What }
+import ./recording { Event, Header, Mark, What }
 import ./samples { mapping }
 
 with scenarios
@@ -165,6 +165,55 @@ test "a mark that comes while the flags are being read is written first" {
     // The fake disk decides just when the stalled read goes on, so this leaves out the times.
     expect recorded().words().map(event => event.cut('@').0).join(" ")
       == "clear <cave> read1000 clear end"
+  })
+}
+
+// Checks that the mark is the next thing written after `earlier` events, apart from a clear.
+fn expect_mark_first(earlier: Size, scene: Str) {
+  expect recorded_events()[earlier..].first_where(event => event is not :clear)
+    == What.mark(Mark { scene })
+}
+
+test "a mark at any moment is written before any window that it falls in" {
+  with_game(() => {
+    mark_ms = each(0..two_sweeps_ms)
+    recorder = record_for(mark_ms)
+    recorder.type_text("cave\n")
+    wait(100ms)
+    finish(recorder)
+    earlier = timed_events().count(event => event.at_ms < mark_ms)
+    expect_mark_first(earlier, "cave")
+  })
+}
+
+test "a mark that comes in pieces while the flags are being read is written first" {
+  with_game(() => {
+    recorder = start_recording()
+    wait(500ms)
+    scenarios.set_disk_fault(:stalled("/proc/7/smaps"))
+    wait(1s)
+
+    // The end of the input finishes the first of these, and the second is too long for one read.
+    (repeats, ending) = each((1, ""), (20_000, "\n"))
+    scene = "cave".repeat(repeats)
+    recorder.type_text(scene + ending)
+    recorder.close_input()
+    wait(500ms)
+    scenarios.set_disk_fault(:ok)
+    expect recorder.wait_for_exit(1s) == 0
+    expect_mark_first(1, scene)
+  })
+}
+
+test "an unfinished line doesn't hold up the windows" {
+  with_game(() => {
+    recorder = start_recording()
+    wait(900ms)
+    recorder.type_text("ca")
+    wait(2.6s)
+    recorder.type_text("ve")
+    finish(recorder)
+    expect recorded() == "clear@0 read1000@10 read3000@30 clear@30 <cave>@35 end@35"
   })
 }
 

@@ -2,6 +2,9 @@
 import io
 import tasks
 
+// How long to wait for input that's already on its way.
+pub const delay = 5ms
+
 pub type Marks {
   pub readonly has_ended: Bool = false,
   unfinished_line: List<u8> = [],
@@ -30,17 +33,33 @@ fn Marks.add_input(edit self, bytes: [u8]) -> List<Text> {
   names
 }
 
-// Waits up to `limit` for input, and returns the scenes that it names.
-pub fn Marks.wait(edit self, limit: Duration) -> List<Text> {
+type Input = bytes(List<u8>) | nothing | closed
+
+fn read_input(limit: Duration) -> Input {
   (_, input) = tasks.race(() => tasks.sleep(limit), () => Stdin.read(65_536))
-  match input {
-    :ok(bytes) => @add_input(bytes)
-    :timed_out | :canceled => []
-    :closed => {
-      @has_ended = true
-      if @unfinished_line.is_empty() { [] } else { @add_input("\n") }
-    }
+  match take input {
+    :ok(bytes) => :bytes(bytes)
+    :timed_out | :canceled => :nothing
+    :closed => :closed
     :failed(reason) => fail io.Error { path: "standard input", reason }
     :malformed => fail io.Error { path: "standard input", reason: :other }
   }
+}
+
+// Waits up to `limit` for input, and returns the scenes that it names. A mark that has already
+// arrived can take several reads, so this reads on after a part of a line.
+pub fn Marks.wait(edit self, limit: Duration) -> List<Text> {
+  // It never says that there's no mark while more input may be waiting.
+  claim if succeeds and result.is_empty() { last read_input returned :nothing | :closed }
+
+  var input = read_input(limit)
+  while input is :bytes(bytes) {
+    scenes = @add_input(bytes)
+    if not scenes.is_empty() { return scenes }
+    input = read_input(delay)
+  }
+
+  if input is :nothing { return [] }
+  @has_ended = true
+  if @unfinished_line.is_empty() { [] } else { @add_input("\n") }
 }

@@ -7,9 +7,6 @@ import ./recording { Event, Header, Lengths, Mark, Millis, Reading, What, Writer
 
 pub type Ending = stopped | game_ended
 
-// How long to wait after a reading for a mark that's already on its way.
-const mark_delay = 5ms
-
 type Recorder { writer: Writer, marks: Marks, began: MonotonicTime }
 
 fn Recorder.note(self, take what: What) {
@@ -51,7 +48,7 @@ fn Recorder.sweep(edit self, game: Game, windows_ms: [Millis]) -> Ending? {
 
     // Reading a large game takes a while. A mark that came meanwhile has to be written first, or
     // the window would pass for valid.
-    changed_during = @note_marks(mark_delay)
+    changed_during = @note_marks(marks.delay)
     if tasks.is_canceled() { return :stopped }
     @note(:reading(Reading { window_ms, memory }))
     if changed_before or changed_during { break }
