@@ -175,6 +175,7 @@ fn expect_mark_first(earlier: Size, scene: Str) {
 }
 
 test "a mark at any moment is written before any window that it falls in" {
+  run_as_written()  // Shorter tests try the same input damaged.
   with_game(() => {
     mark_ms = each(0..two_sweeps_ms)
     recorder = record_for(mark_ms)
@@ -217,6 +218,53 @@ test "an unfinished line doesn't hold up the windows" {
   })
 }
 
+type Action = nothing | change_scene | stall_reads | free_reads | slow_clears | quick_clears
+type Pause = Int where 0 <= it <= 70
+type Actions = List<(Action, Pause)> where it.size <= 24
+
+// In scene N the game touches N KiB, so a window shows which scene it was really read in.
+test "however marks fall among slow clears and reads, no window counts for the wrong scene" (
+  actions: Actions,
+) {
+  with_game(() => {
+    set_touched(0)
+    recorder = start_command("record 7 -o run -w 10ms -w 30ms --scene 0")
+    wait(300ms)
+    var last_scene = 0
+    for (action, pause_ms) in actions {
+      match action {
+        :nothing => {}
+        :change_scene => {
+          last_scene += 1
+          recorder.type_text("{last_scene}\n")
+          set_touched(last_scene)
+        }
+        :stall_reads => scenarios.set_disk_fault(:stalled("/proc/7/smaps"), optional: true)
+        :free_reads => scenarios.set_disk_fault(:ok)
+        :slow_clears => set_clear_time(100ms)
+        :quick_clears => set_clear_time(0ms)
+      }
+
+      wait(Duration.from_ms(pause_ms))
+    }
+
+    scenarios.set_disk_fault(:ok)
+    wait(2s)
+    finish(recorder)
+
+    found = json.parse(run_command("report run -b 1M --json").stdout)
+    scenes = found.at("scenes").items().list()
+    expect scenes.size == last_scene + 1
+    for number, scene in scenes {
+      touched = scene.at("touched").opt_int()
+      expect scene.at("name").text() == "{number}"
+
+      // Only the first and the last scene are sure to be long enough for a window.
+      expect touched == number * 1024 or (touched is none and 0 < number < last_scene)
+    }
+  })
+}
+
 test "a signal finishes the recording, which then survives a power cut" {
   with_game(() => {
     recorder = start_recording()
@@ -230,6 +278,7 @@ test "a signal finishes the recording, which then survives a power cut" {
 
 // After a signal the recorder can't see marks any more, so it can't vouch for the open window.
 test "a signal at any moment ends the recording, and no window is written after it" {
+  run_as_written()  // Shorter tests try the same input damaged.
   with_game(() => {
     signal_ms = each(0..two_sweeps_ms)
     recorder = record_for(signal_ms)
@@ -255,6 +304,7 @@ test "a game that ends during a clear finishes the recording, though the clear f
 }
 
 test "a game that ends at any moment isn't cleared or measured again" {
+  run_as_written()  // Shorter tests try the same input damaged.
   with_game(() => {
     recorder = record_for(each(0..two_sweeps_ms))
     clears = Exec.calls.size

@@ -15,6 +15,21 @@ fn Recorder.note(self, take what: What) {
 
 // Waits up to `limit` for the tester, and returns whether the scene changed.
 fn Recorder.note_marks(edit self, limit: Duration) -> Bool {
+  // Each mark that it receives is written, once and in order.
+  claim before Writer.add(_, event) {
+    last Marks.wait returned scenes
+      and event.what is :mark(mark)
+      and scenes.get(Writer.add.calls.size) == mark.scene
+  }
+
+  claim if succeeds {
+    Marks.wait.calls.size == 1
+      and Writer.add never failed
+      and last Marks.wait returned scenes
+      and Writer.add.calls.size == scenes.size
+      and result == not scenes.is_empty()
+  }
+
   scenes = @marks.wait(limit)
   for scene in scenes {
     @note(:mark(Mark { scene }))
@@ -38,6 +53,32 @@ fn Recorder.wait_until(edit self, deadline: MonotonicTime) -> Bool {
 // Returns why the recording is over, if it is. A scene change ends the sweep early, so that the new
 // scene is measured from its start.
 fn Recorder.sweep(edit self, game: Game, windows_ms: [Millis]) -> Ending? {
+  // A clear is written before it begins, so a mark that comes during it spoils its windows.
+  claim before Game.clear_flags(_) {
+    last Writer.add(_, event) returned _ and event.what is :clear
+  }
+
+  // The flags are only read after a clear has succeeded, and aren't cleared again in a window.
+  claim before Game.read_flags(_) { last Game.clear_flags returned true }
+  claim Game.clear_flags.calls.size <= 1
+  claim before Writer.add(_, event) {
+    if event.what is :clear { Game.clear_flags never called }
+  }
+
+  // A window holds the latest reading.
+  claim before Writer.add(_, event) {
+    if event.what is :reading(window) {
+      last Game.read_flags returned some(memory) and identical(memory, window.memory)
+    }
+  }
+
+  // It's only written after the marks that had come by the end of that reading.
+  claim before Writer.add(_, event) {
+    if event.what is :reading(_) {
+      after Game.read_flags(_) returned _ { Recorder.note_marks returned _ }
+    }
+  }
+
   @note(:clear)
   if not game.clear_flags() { return :game_ended }
   cleared = Clock.monotonic()
@@ -59,6 +100,11 @@ fn Recorder.sweep(edit self, game: Game, windows_ms: [Millis]) -> Ending? {
 
 // Records until standard input ends, the game does, or the task is canceled.
 pub fn record(game: Game, path: Path, windows_ms: Lengths, first_scene: Str) -> Ending {
+  // Nothing else measures the game or takes a mark, so the claims above cover a whole recording.
+  claim never uses Game.clear_flags except [Recorder.sweep]
+  claim never uses Game.read_flags except [Recorder.sweep]
+  claim never uses Stdin except [Recorder.note_marks]
+
   header = Header { program: game.program, pid: game.pid, windows_ms, first_scene }
   var recorder = Recorder {
     writer: Writer.create(path, header),
