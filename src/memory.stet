@@ -17,7 +17,13 @@ pub type Snapshot {
 
 pub Snapshot is Json
 
-pub fn Snapshot.new() -> Snapshot { Snapshot {} }
+pub fn Snapshot.new() -> Snapshot {
+  claim result.regions.is_empty() and result.unmeasured == 0
+
+  Snapshot {}
+}
+
+pub spec fn Snapshot.usage_of(self, region: Text) -> Usage { @regions.get(region) else Usage {} }
 
 // The amounts add up to more than an address space can hold.
 pub data TooMuchMemory {}
@@ -32,6 +38,25 @@ fn Usage.plus(self, other: Usage) -> Usage {
 
 // Adds one mapping to its region. A mapping that holds no memory isn't loaded, and is left out.
 pub fn Snapshot.add(edit self, region: Str, usage: Usage) {
+  claim fails == (old @total.loaded + usage.loaded > 1 << 57)
+  claim if fails or usage.loaded == 0 { identical(self, old self) }
+  claim if succeeds {
+    @total.loaded == old @total.loaded + usage.loaded
+      and @total.touched == old @total.touched + usage.touched
+  }
+
+  claim if succeeds {
+    before = (old self).usage_of(region)
+    @usage_of(region).loaded == before.loaded + usage.loaded
+      and @usage_of(region).touched == before.touched + usage.touched
+  }
+
+  claim every other: Text {
+    other == region or @regions.get(other) == (old @regions).get(other)
+  }
+
+  claim @unmeasured == old @unmeasured
+
   if usage.loaded == 0 { return }
   total = @total.plus(usage)
   combined = usage.plus(@regions.get(region) else Usage {})
@@ -39,7 +64,13 @@ pub fn Snapshot.add(edit self, region: Str, usage: Usage) {
   @total = total
 }
 
-pub fn Snapshot.add_unmeasured(edit self, amount: Amount) { @unmeasured = sum(@unmeasured, amount) }
+pub fn Snapshot.add_unmeasured(edit self, amount: Amount) {
+  claim fails == (old @unmeasured + amount > 1 << 57)
+  claim if succeeds { @unmeasured == old @unmeasured + amount }
+  claim @total == old @total and identical(@regions, old @regions)
+
+  @unmeasured = sum(@unmeasured, amount)
+}
 
 // The kernel gives shared memory a path too, though it isn't a file that the game ships.
 pub fn is_file(region: Str) -> Bool {

@@ -6,7 +6,7 @@ pub data Malformed { line: Text }
 
 type Mapping {
   start: u64,
-  path: Text,
+  region: Text,
   size: Amount? = none,
   resident: Amount? = none,
   referenced: Amount? = none,
@@ -25,13 +25,14 @@ fn parse_address(digits: [u8]) -> u64? {
 // Parses a line such as "7f00-7f80 r--p 00000000 fe:00 2470    /game/forest.pak".
 fn parse_heading(line: [u8]) -> Mapping? {
   (range, after_range) = line.cut(' ')
-  (start, _) = range.cut('-')
+  start = try parse_address(range.cut('-').0)
   var rest = try after_range
   for _ in 0..4 { rest = rest.cut(' ').1 else [] }  // permissions, offset, device and inode
 
   // A file keeps its name if it's deleted during play.
-  path = rest.trim_start().utf8_lossy()
-  Mapping { start: try parse_address(start), path: path.trim_suffix(" (deleted)") }
+  name = rest.trim_start().utf8_lossy()
+  path = name.trim_suffix(" (deleted)")
+  Mapping { start, region: if path.is_empty() { "[anon {start.hex(1)}]" } else { path } }
 }
 
 fn parse_amount(value: [u8]) -> Amount? {
@@ -59,8 +60,11 @@ fn is_device(path: Str) -> Bool {
   path.starts_with("/dev/") and not path.starts_with("/dev/shm/") and path != "/dev/zero"
 }
 
-fn Mapping.region(self) -> Text {
-  if @path.is_empty() { "[anon {@start.hex(1)}]" } else { @path }
+type Kind = measured | unmeasured | kernel_clock
+
+fn Mapping.kind(self) -> Kind {
+  if @region.starts_with("[vvar") { return :kernel_clock }
+  if @has_no_flags or is_device(@region) { :unmeasured } else { :measured }
 }
 
 fn Mapping.usage(self) -> Usage? {
@@ -89,17 +93,66 @@ fn parse_mappings(text: [u8]) -> List<Mapping> {
   mappings
 }
 
-pub fn parse(text: [u8]) -> Snapshot {
-  var snapshot = Snapshot.new()
-  for mapping in parse_mappings(text) {
-    region = mapping.region()
-    if region.starts_with("[vvar") { continue }  // These are the kernel's own clock pages.
-    if mapping.has_no_flags or is_device(mapping.path) {
-      snapshot.add_unmeasured(mapping.size else fail Malformed { line: region })
+spec fn Mapping.measured_loaded(self) -> Int {
+  if @kind() is :measured { (@resident else 0) + @swapped } else { 0 }
+}
+
+spec fn Mapping.measured_touched(self) -> Int {
+  if @kind() is :measured { @referenced else 0 } else { 0 }
+}
+
+spec fn has_amounts_of(snapshot: Snapshot, mappings: [Mapping], region: Text) -> Bool {
+  snapshot.usage_of(region).loaded == mappings.sum(mapping => if mapping.region == region {
+    mapping.measured_loaded()
+  } else {
+    0
+  })
+    and snapshot.usage_of(region).touched == mappings.sum(mapping => if mapping.region == region {
+      mapping.measured_touched()
     } else {
-      snapshot.add(region, mapping.usage() else fail Malformed { line: region })
+      0
+    })
+}
+
+fn add_up(mappings: [Mapping]) -> Snapshot {
+  // Each measured mapping counts once, in the total and in its own region.
+  claim if succeeds {
+    result.total.loaded == mappings.sum(mapping => mapping.measured_loaded())
+      and result.total.touched == mappings.sum(mapping => mapping.measured_touched())
+  }
+
+  claim if succeeds {
+    every region: Text { has_amounts_of(result, mappings, region) }
+  }
+
+  claim if succeeds {
+    result.unmeasured == mappings.sum(mapping => if mapping.kind() is :unmeasured {
+      mapping.size else 0
+    } else {
+      0
+    })
+  }
+
+  // A region only reads as untouched if the kernel said so of each of its measured mappings.
+  claim if succeeds {
+    every mapping in mappings {
+      if mapping.kind() is :measured and result.usage_of(mapping.region).touched == 0 {
+        mapping.referenced == 0
+      }
+    }
+  }
+
+  var snapshot = Snapshot.new()
+  for mapping in mappings {
+    region = mapping.region
+    match mapping.kind() {
+      :measured => snapshot.add(region, mapping.usage() else fail Malformed { line: region })
+      :unmeasured => snapshot.add_unmeasured(mapping.size else fail Malformed { line: region })
+      :kernel_clock => {}
     }
   }
 
   snapshot
 }
+
+pub fn parse(text: [u8]) -> Snapshot { add_up(parse_mappings(text)) }

@@ -31,6 +31,8 @@ test "memory whose use the flags don't show is in no region, so it can't be call
     each(
       mapping("1000", "/anon_hugepage (deleted)", 0, 0, flags: "rd wr ht"),
       mapping("1000", "anon_inode:i915.gem", 0, 0, flags: "rd wr pf io"),
+      mapping("1000", "anon_inode:dmabuf", 0, 0, flags: "rd wr pf"),
+      mapping("1000", "anon_inode:dmabuf", 0, 0, flags: "rd wr io"),
       mapping("1000", "/dev/nvidiactl", 4096, 0),
     )
   )
@@ -73,6 +75,12 @@ test "a counter that's missing or impossible is never taken for zero" {
       "Rss: 4 kB\n",
     )
   ) fails Malformed { .. }
+}
+
+test "more memory than an address space holds is refused" {
+  most = mapping("1000", "/a", 1 << 47, 0)
+  expect parse(most).total.loaded == 1 << 57
+  expect parse(most + mapping("2000", "/b", 4, 0)) fails memory.TooMuchMemory {}
 }
 
 test "damaged input doesn't panic" (position: u16, byte: u8) {
