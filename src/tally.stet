@@ -3,8 +3,13 @@ import ./curve { Curve, Sample }
 import ./memory { Amount, Snapshot }
 import ./recording { Millis, Reading }
 
-spec fn shows_untouched(window: Reading, region: Text) -> Bool {
-  window.memory.regions.get(region) is some(usage) and usage.touched == 0
+pub spec fn shows_untouched(window: Reading, region: Text) -> Bool {
+  window.memory.regions.get(region) is some(usage) and usage.loaded > 0 and usage.touched == 0
+}
+
+pub spec fn is_least_loaded(windows: [Reading], region: Text, amount: Int) -> Bool {
+  (every window in windows { amount <= window.memory.usage_of(region).loaded })
+    and any window in windows { amount == window.memory.usage_of(region).loaded }
 }
 
 spec fn total_samples(windows: [Reading]) -> [Sample] {
@@ -45,6 +50,9 @@ pub type Tally {
     @untouched.has(region)
       == (not @windows.is_empty() and every window in @windows { shows_untouched(window, region) })
   }
+  claim every region: Text {
+    if @untouched.get(region) is some(least) { is_least_loaded(@windows, region, least) }
+  }
 
 pub fn Tally.new() -> Tally {
   claim result.windows.is_empty()
@@ -77,12 +85,20 @@ fn still_untouched(
     result.has(region)
       == ((is_first or earlier.has(region))
         and memory.regions.get(region) is some(usage)
+        and usage.loaded > 0
         and usage.touched == 0)
+  }
+
+  claim every region: Text {
+    loaded = memory.usage_of(region).loaded
+    if result.get(region) is some(least) {
+      least == if is_first { loaded } else { min(earlier.get(region) else 0, loaded) }
+    }
   }
 
   var untouched = Map<Text, Amount>()
   for region, usage in memory.regions {
-    if usage.touched > 0 { continue }
+    if usage.loaded == 0 or usage.touched > 0 { continue }
     least = if is_first { usage.loaded } else { earlier.get(region) else continue }
     untouched[region] = min(least, usage.loaded)
   }
@@ -124,6 +140,15 @@ pub fn Tally.cold(self, sampling: Sampling) -> Map<Text, Amount> {
     result.has(region)
       == (not @is_undersampled(sampling)
         and every window in @windows { shows_untouched(window, region) })
+  }
+
+  claim every region, size in result { is_least_loaded(@windows, region, size) }
+
+  // Unloading a cold region would have saved at least its size in every window.
+  claim every region, size in result {
+    size > 0 and every window in @windows {
+      window.memory.regions.get(region) is some(usage) and size <= usage.loaded - usage.touched
+    }
   }
 
   // Nothing is called cold for lack of evidence, or if any window saw it used.

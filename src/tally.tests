@@ -1,3 +1,4 @@
+import json
 import ./samples { window }
 
 const two_long = Sampling { longest_ms: 1000, min_windows: 2 }
@@ -26,6 +27,13 @@ test "a region is cold only if every window had it loaded and untouched" {
     window(1000, [("cold", 70, 0), ("once", 50, 0), ("reloaded", 50, 0), ("late", 50, 0)]),
   ])
   expect tally.cold(two_long) == Map.of_pairs([("cold", 60)])
+}
+
+// No recorder lists such a region, but a recording that does can be read.
+test "a region with nothing loaded isn't cold" {
+  memory = json.decode<Snapshot>(`{"regions":{"a":{"loaded":0,"touched":0}}}`)
+  empty = Reading { window_ms: 1000, memory }
+  expect tally_of([empty, empty]).cold(two_long).is_empty()
 }
 
 test "a short scene has nothing cold and can't pass, however many short windows it has" {
