@@ -1,19 +1,23 @@
 // Sorts a recording's windows into its scenes. Visits to a scene of the same name are pooled.
+import ./history
 import ./memory { Amount }
-import ./recording { Damaged, Event, Header, Millis, Reading }
+import ./recording { Damaged, Event, Header, Millis, Reading, What }
 import ./tally { Tally }
 import ./timeline { Span, Timeline }
 
-pub data Scene {
-  tally: Tally = Tally.new(),
-  visits: Size = 0,
-  played_ms: Millis = 0,
-  watched_ms: Millis = 0,                  // the part of that which valid windows cover
-  lasted_ms: Map<Millis, Millis> = Map(),  // the longest that a window of each length really took
-  unmeasured: Amount = 0,
-  discarded: Size = 0,  // windows that began here and crossed a scene change
-  touched_in_discarded: Set<Text> = Set(),
+pub type Scene {
+  pub readonly tally: Tally = Tally.new(),
+  pub readonly visits: Size = 0,
+  pub readonly played_ms: Millis = 0,
+  pub readonly watched_ms: Millis = 0,  // the part of that which valid windows cover
+  // the longest that a window of each length really took
+  pub readonly lasted_ms: Map<Millis, Millis> = Map(),
+  pub readonly unmeasured: Amount = 0,
+  pub readonly discarded: Size = 0,  // windows that began here and crossed a scene change
+  pub readonly touched_in_discarded: Set<Text> = Set(),
 }
+  claim every window in @tally.windows { window.memory.unmeasured <= @unmeasured }
+  claim @unmeasured == 0 or any window in @tally.windows { window.memory.unmeasured == @unmeasured }
 
 pub type Playtest {
   pub readonly header: Header,
@@ -22,7 +26,24 @@ pub type Playtest {
   pub readonly whole: Tally = Tally.new(),
   pub readonly has_ended: Bool = false,
   watched_until: Millis = 0,
+  pub readonly events: ProofOnly<List<What>> = proof_only([]),
 }
+  claim @timeline.scene == history.scene_after(@header.first_scene, @events)
+  claim @timeline.has_changed_since_clear() == history.has_mark_since_clear(@events)
+
+  // It has just the scenes that were played, and each has just its own valid windows.
+  claim every name: Text {
+    @scenes.has(name) == history.was_played(@header.first_scene, @events, name)
+  }
+  claim every name: Text {
+    valid = history.valid_windows_in(@header.first_scene, @events, name)
+    if @scenes.get(name) is some(scene) {
+      identical(scene.tally.windows, valid)
+    } else {
+      valid.is_empty()
+    }
+  }
+  claim identical(@whole.windows, history.valid_windows(@events))
 
 spec fn Playtest.windows_of(self, name: Text) -> [Reading] {
   if @scenes.get(name) is some(scene) { scene.tally.windows } else { [] }
@@ -43,6 +64,9 @@ spec fn Playtest.has_added(self, before: Playtest, scene: Text, window: Reading)
 }
 
 pub fn Playtest.new(header: Header) -> Playtest {
+  claim result.header == header and result.events.is_empty()
+  claim result.timeline.scene == header.first_scene and result.timeline.now == 0
+  claim not result.has_ended and not result.timeline.was_cleared()
   claim result.whole.windows.is_empty() and every name: Text { result.windows_of(name).is_empty() }
 
   var playtest = Playtest { header, timeline: Timeline.new(header.first_scene) }
@@ -66,20 +90,24 @@ fn Scene.discard(edit self, window: Reading) {
   }
 }
 
-fn Playtest.add_window(edit self, window: Reading) {
-  if not @header.windows_ms.has(window.window_ms) {
-    fail Damaged { reason: "the header has no window of {window.window_ms} ms" }
+fn Playtest.play_until(edit self, at_ms: Millis) {
+  before = @timeline.now
+  @timeline.advance(at_ms)
+  @scenes[@timeline.scene].played_ms += at_ms - before
+}
+
+fn Playtest.end_window(edit self, window_ms: Millis) -> Span {
+  if not @header.windows_ms.has(window_ms) {
+    fail Damaged { reason: "the header has no window of {window_ms} ms" }
   }
 
-  span = @timeline.read()
-  edit scene = @scenes.get_or_insert(span.scene, Scene {})
-  if not span.is_valid { return scene.discard(window) }
-  scene.keep(window, span, @watched_until)
-  @whole.add(window)
-  @watched_until = span.to
+  @timeline.read()
 }
 
 pub fn Playtest.add(edit self, event: Event) {
+  claim @header == old @header
+  claim if succeeds { identical(@events, old @events + [event.what]) }
+
   // It only refuses an event that no recorder writes.
   claim fails
     == (old @has_ended
@@ -114,27 +142,55 @@ pub fn Playtest.add(edit self, event: Event) {
     fail Damaged { reason: "it comes after the recording's end" }
   }
 
-  before = @timeline.now
-  @timeline.advance(event.at_ms)
-  @scenes.get_or_insert(@timeline.scene, Scene {}).played_ms += event.at_ms - before
+  @play_until(event.at_ms)
   match event.what {
     :mark(mark) => {
       @timeline.mark(mark.scene)
       @scenes.get_or_insert(mark.scene, Scene {}).visits += 1
     }
     :clear => @timeline.clear()
-    :reading(window) => @add_window(window)
+    :reading(window) => {
+      span = @end_window(window.window_ms)
+      if span.is_valid {
+        @scenes[span.scene].keep(window, span, @watched_until)
+        @whole.add(window)
+        @watched_until = span.to
+      } else {
+        @scenes[span.scene].discard(window)
+      }
+    }
     :end => @has_ended = true
   }
+
+  @events = proof_only(@events + [event.what])
 }
 
 pub data BadLine { line_number: Size, reason: Text }
 
 pub fn Playtest.load(path: Path) -> Playtest {
+  // It's made of the file's header and all of its events, in order.
+  claim before Playtest.add(_, event) {
+    last recording.Reader.next_event returned some(next) and identical(next, event)
+  }
+
+  claim if succeeds {
+    last recording.Reader.header returned header and result.header == header
+  }
+
+  claim if succeeds {
+    last recording.Reader.next_event returned none
+      and recording.Reader.next_event.calls.size == result.events.size + 1
+  }
+
   var reader = recording.Reader.open(path)
   {
     var playtest = Playtest.new(reader.header())
-    while reader.next_event() is some(event) { playtest.add(event) }
+    while reader.next_event() is some(event) {
+      invariant recording.Reader.next_event.calls.size == playtest.events.size
+
+      playtest.add(event)
+    }
+
     playtest
   } catch Damaged(e) {
     fail BadLine { line_number: reader.line_number, reason: e.reason }

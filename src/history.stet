@@ -1,0 +1,43 @@
+// What a recording's events mean, in the spec's words. Only claims use this.
+import ./recording { Reading, What }
+
+pub spec fn scene_after(first_scene: Text, events: [What]) -> Text {
+  last = events.last() else return first_scene
+  if last is :mark(mark) { mark.scene } else { scene_after(first_scene, events[..events.size - 1]) }
+}
+
+pub spec fn was_played(first_scene: Text, events: [What], scene: Text) -> Bool {
+  scene == first_scene or any event in events { event is :mark(mark) and mark.scene == scene }
+}
+
+// Whether a window that ends after these events crosses a scene change.
+pub spec fn has_mark_since_clear(events: [What]) -> Bool {
+  last = events.last() else return false
+  match last {
+    :mark(_) => true
+    :clear => false
+    :reading(_) | :end => has_mark_since_clear(events[..events.size - 1])
+  }
+}
+
+pub spec fn valid_windows(events: [What]) -> [Reading] {
+  last = events.last() else return []
+  earlier = events[..events.size - 1]
+  if last is :reading(window) and not has_mark_since_clear(earlier) {
+    valid_windows(earlier) + [window]
+  } else {
+    valid_windows(earlier)
+  }
+}
+
+pub spec fn valid_windows_in(first_scene: Text, events: [What], scene: Text) -> [Reading] {
+  last = events.last() else return []
+  earlier = events[..events.size - 1]
+  if last is :reading(window)
+      and not has_mark_since_clear(earlier)
+      and scene_after(first_scene, earlier) == scene {
+    valid_windows_in(first_scene, earlier, scene) + [window]
+  } else {
+    valid_windows_in(first_scene, earlier, scene)
+  }
+}
