@@ -1,8 +1,10 @@
 // A playtest judged against a budget. This is what `report` prints, as text or as JSON.
 import json { Json }
 import ./curve { Curve }
+import ./history
 import ./memory { Amount }
 import ./playtest { Playtest, Scene }
+import ./promises
 import ./recording { Millis }
 import ./tally { MinWindows, Sampling, Verdict }
 
@@ -46,9 +48,24 @@ pub SceneFindings is Json { writes_null = true }
 pub Point is Json { writes_null = true }
 
 fn cold_regions(cold: Map<Text, Amount>, was_touched: fn(Text) -> Bool) -> List<ColdRegion> {
+  claim every region in result { cold.get(region.name) == region.loaded }
+  claim every name, _ in cold { promises.lists(result, name) }
+  claim promises.has_no_repeats(result)
+
   cold
     .map((name, loaded) => ColdRegion { name, loaded, touched_in_discarded: was_touched(name) })
     .sorted_by(region => (-region.loaded, region.name[..]))
+}
+
+fn of_kind(cold: [ColdRegion], is_file: Bool) -> List<ColdRegion> {
+  claim every region in result { cold.has(region) }
+  claim every name: Text {
+    promises.lists(result, name) == (promises.lists(cold, name) and memory.is_file(name) == is_file)
+  }
+
+  claim if promises.has_no_repeats(cold) { promises.has_no_repeats(result) }
+
+  cold.filter(region => memory.is_file(region.name) == is_file)
 }
 
 fn regions(curves: Map<Text, Curve>, lengths: [Millis]) -> List<Region> {
@@ -69,6 +86,10 @@ fn judge_scene(
   budget: Amount,
   sampling: Sampling,
 ) -> SceneFindings {
+  claim result.name == name
+  claim promises.has_right_verdict(result, scene.tally.windows, budget, sampling)
+  claim promises.has_right_cold(result, scene.tally.windows, sampling)
+
   tally = scene.tally
   has_windows = not tally.total.touched.is_empty()
   SceneFindings {
@@ -94,6 +115,36 @@ fn judge_scene(
 }
 
 pub fn judge(playtest: Playtest, budget: Amount, min_windows: MinWindows) -> Findings {
+  claim result.budget == budget and result.sampling.min_windows == min_windows
+  claim playtest.header.windows_ms.has(result.sampling.longest_ms)
+  claim every length in playtest.header.windows_ms { length <= result.sampling.longest_ms }
+
+  // Each scene that was played is reported, from just its own valid windows.
+  claim every name: Text {
+    (any scene in result.scenes { scene.name == name })
+      == history.was_played(playtest.header.first_scene, playtest.events, name)
+  }
+
+  claim every scene in result.scenes {
+    windows = history.valid_windows_in(playtest.header.first_scene, playtest.events, scene.name)
+    promises.has_right_verdict(scene, windows, budget, result.sampling)
+      and promises.has_right_cold(scene, windows, result.sampling)
+  }
+
+  // The rest goes by all of the recording's valid windows.
+  spec valid = history.valid_windows(playtest.events)
+  claim result.is_over_budget() == promises.exceeds(valid, budget)
+  claim result.is_undersampled == promises.is_short(valid, result.sampling)
+  claim every name: Text {
+    is_cold = promises.is_cold(valid, result.sampling, name)
+    promises.lists(result.cold_files, name) == (is_cold and memory.is_file(name))
+      and promises.lists(result.cold_other, name) == (is_cold and not memory.is_file(name))
+  }
+
+  claim promises.has_right_sizes(result.cold_files, valid)
+  claim promises.has_right_sizes(result.cold_other, valid)
+
+  proof promises.exceeds_in_a_scene(playtest, playtest.events.size, budget)
   lengths = playtest.header.windows_ms
   longest_ms = lengths.max() else panic("a header has at least one length")
   sampling = Sampling { longest_ms, min_windows }
@@ -107,12 +158,16 @@ pub fn judge(playtest: Playtest, budget: Amount, min_windows: MinWindows) -> Fin
     budget,
     sampling,
     is_undersampled: playtest.whole.is_undersampled(sampling),
-    cold_files: cold.filter(region => memory.is_file(region.name)),
-    cold_other: cold.filter(region => not memory.is_file(region.name)),
+    cold_files: of_kind(cold, is_file: true),
+    cold_other: of_kind(cold, is_file: false),
     scenes: playtest.scenes.map(
       (name, scene) => judge_scene(name, scene, lengths, budget, sampling)
     ),
   }
 }
 
-pub fn Findings.is_over_budget(self) -> Bool { @scenes.any(scene => scene.verdict is :over_budget) }
+pub fn Findings.is_over_budget(self) -> Bool {
+  claim result == any scene in @scenes { scene.verdict is :over_budget }
+
+  @scenes.any(scene => scene.verdict is :over_budget)
+}
