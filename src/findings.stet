@@ -1,12 +1,11 @@
 // A playtest judged against a budget. This is what `report` prints, as text or as JSON.
 import json { Json }
-import ./curve { Curve }
 import ./history
 import ./memory { Amount }
 import ./playtest { Playtest, Scene }
 import ./promises
 import ./recording { Millis }
-import ./tally { MinWindows, Sampling, Verdict }
+import ./tally { MinWindows, Sampling, Tally, Verdict }
 
 pub data Findings {
   program: Text,
@@ -68,8 +67,18 @@ fn of_kind(cold: [ColdRegion], is_file: Bool) -> List<ColdRegion> {
   cold.filter(region => memory.is_file(region.name) == is_file)
 }
 
-fn regions(curves: Map<Text, Curve>, lengths: [Millis]) -> List<Region> {
-  var found = curves.map((name, curve) => Region {
+fn regions(tally: Tally, lengths: [Millis]) -> List<Region> {
+  claim promises.are_right_regions(result, tally.windows, lengths)
+
+  prove every name, curve in tally.regions {
+    every length in lengths {
+      promises.is_most_seen(curve.touched.get(length), tally.windows, length, name)
+    }
+  } by {
+    promises.region_has_most_seen(tally, name, length)
+  }
+
+  var found = tally.regions.map((name, curve) => Region {
     name,
     loaded: curve.loaded,
     curve: lengths.map(length => curve.touched.get(length)),
@@ -89,6 +98,9 @@ fn judge_scene(
   claim result.name == name
   claim promises.has_right_verdict(result, scene.tally.windows, budget, sampling)
   claim promises.has_right_cold(result, scene.tally.windows, sampling)
+  claim promises.has_right_peak(result, scene.tally.windows)
+  claim promises.has_right_curve(result, scene.tally.windows, lengths)
+  claim promises.are_right_regions(result.regions, scene.tally.windows, lengths)
 
   tally = scene.tally
   has_windows = not tally.total.touched.is_empty()
@@ -110,7 +122,7 @@ fn judge_scene(
       touched: tally.total.touched.get(window_ms),
     }),
     cold: cold_regions(tally.cold(sampling), region => scene.touched_in_discarded.has(region)),
-    regions: regions(tally.regions, lengths),
+    regions: regions(tally, lengths),
   }
 }
 
@@ -129,6 +141,9 @@ pub fn judge(playtest: Playtest, budget: Amount, min_windows: MinWindows) -> Fin
     windows = history.valid_windows_in(playtest.header.first_scene, playtest.events, scene.name)
     promises.has_right_verdict(scene, windows, budget, result.sampling)
       and promises.has_right_cold(scene, windows, result.sampling)
+      and promises.has_right_peak(scene, windows)
+      and promises.has_right_curve(scene, windows, playtest.header.windows_ms)
+      and promises.are_right_regions(scene.regions, windows, playtest.header.windows_ms)
   }
 
   // The rest goes by all of the recording's valid windows.

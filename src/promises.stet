@@ -1,10 +1,11 @@
 // What a report has to say, given the valid windows. Only claims use this.
-import ./findings { ColdRegion, SceneFindings }
+import ./curve { Sample }
+import ./findings { ColdRegion, Region, SceneFindings }
 import ./history { valid_windows, valid_windows_in }
 import ./memory { Amount }
 import ./playtest { Playtest }
 import ./recording { Millis, Reading }
-import ./tally { Sampling, is_least_loaded, shows_untouched }
+import ./tally { Sampling, Tally, is_least_loaded, shows_untouched }
 
 pub spec fn is_short(windows: [Reading], sampling: Sampling) -> Bool {
   windows.count(window => window.window_ms == sampling.longest_ms) < sampling.min_windows
@@ -80,4 +81,63 @@ pub spec fn has_right_sizes(cold: [ColdRegion], windows: [Reading]) -> Bool {
 pub spec fn has_right_cold(scene: SceneFindings, windows: [Reading], sampling: Sampling) -> Bool {
   has_right_sizes(scene.cold, windows)
     and every name: Text { lists(scene.cold, name) == is_cold(windows, sampling, name) }
+}
+
+// Each amount is one that a single window saw, and no window saw more.
+pub spec fn has_right_peak(scene: SceneFindings, windows: [Reading]) -> Bool {
+  most = scene.touched else return windows.is_empty()
+  (every window in windows { window.memory.total.touched <= most })
+    and any window in windows { window.memory.total.touched == most }
+}
+
+// What the window saw touched in a region, or in the whole game if that's none.
+spec fn seen(window: Reading, length_ms: Millis, region: Text?) -> Amount? {
+  if window.window_ms != length_ms { return none }
+  name = region else return window.memory.total.touched
+  window.memory.regions.get(name)?.touched
+}
+
+pub spec fn is_most_seen(
+  amount: Amount?,
+  windows: [Reading],
+  length_ms: Millis,
+  region: Text?,
+) -> Bool {
+  most = amount else return every window in windows { seen(window, length_ms, region) is none }
+  (every window in windows { (seen(window, length_ms, region) else 0) <= most })
+    and any window in windows { seen(window, length_ms, region) == most }
+}
+
+pub proof fn region_has_most_seen(tally: Tally, name: Text, length_ms: Millis) {
+  require tally.regions.has(name)
+  claim is_most_seen(tally.regions[name].touched.get(length_ms), tally.windows, length_ms, name)
+
+  samples = tally.regions[name].samples
+  prove every window in tally.windows {
+    if seen(window, length_ms, name) is some(touched) { samples.has(Sample { length_ms, touched }) }
+  }
+
+  prove every sample in samples {
+    any window in tally.windows { seen(window, sample.length_ms, name) == sample.touched }
+  }
+}
+
+pub spec fn has_right_curve(scene: SceneFindings, windows: [Reading], lengths: [Millis]) -> Bool {
+  scene.curve.size == lengths.size and every at, point in scene.curve {
+    point.window_ms == lengths[at]
+      and point.windows == windows.count(window => window.window_ms == point.window_ms)
+      and is_most_seen(point.touched, windows, point.window_ms, none)
+  }
+}
+
+pub spec fn are_right_regions(regions: [Region], windows: [Reading], lengths: [Millis]) -> Bool {
+  (every name: Text {
+    (any region in regions { region.name == name })
+      == any window in windows { window.memory.regions.has(name) }
+  })
+    and every region in regions {
+      region.curve.size == lengths.size and every at, amount in region.curve {
+        is_most_seen(amount, windows, lengths[at], region.name)
+      }
+    }
 }

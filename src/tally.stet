@@ -20,6 +20,19 @@ spec fn total_samples(windows: [Reading]) -> [Sample] {
 }
 
 spec fn region_samples(windows: [Reading], region: Text) -> [Sample] {
+  claim every window in windows {
+    if window.memory.regions.get(region) is some(usage) {
+      result.has(Sample { length_ms: window.window_ms, touched: usage.touched })
+    }
+  }
+
+  claim every sample in result {
+    any window in windows {
+      window.window_ms == sample.length_ms
+        and window.memory.regions.get(region)?.touched == sample.touched
+    }
+  }
+
   last = windows.last() else return []
   earlier = region_samples(windows[..windows.size - 1], region)
   usage = last.memory.regions.get(region) else return earlier
@@ -42,6 +55,9 @@ pub type Tally {
   claim every region: Text {
     samples_in(@regions, region) == region_samples(@windows, region)
   }
+  claim every region: Text {
+    @regions.has(region) == any window in @windows { window.memory.regions.has(region) }
+  }
   claim @counts.is_empty() == @windows.is_empty()
   claim every length_ms: Millis {
     (@counts.get(length_ms) else 0) == @windows.count(window => window.window_ms == length_ms)
@@ -61,6 +77,10 @@ pub fn Tally.new() -> Tally {
 }
 
 fn extend_curves(edit curves: Map<Text, Curve>, window: Reading) {
+  claim every region: Text {
+    curves.has(region) == ((old curves).has(region) or window.memory.regions.has(region))
+  }
+
   claim every region: Text {
     samples_in(curves, region)
       == if window.memory.regions.get(region) is some(usage) {
