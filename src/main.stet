@@ -9,8 +9,10 @@ import sockets
 import system
 import ./findings
 import ./game { Game, Pid }
+import ./history
 import ./memory
 import ./playtest { Playtest }
+import ./promises
 import ./recorder
 import ./recording { Lengths }
 import ./smaps
@@ -98,6 +100,25 @@ fn record(pid: Pid, out: Path, windows_ms: Lengths, scene: Str) -> u8 {
 }
 
 fn report(file: cli.File, options: Report) -> u8 {
+  claim before findings.judge(judged, budget, min_windows) {
+    last Playtest.load returned loaded
+      and identical(judged, loaded)
+      and budget == options.budget.bytes
+      and min_windows == options.min_windows
+  }
+
+  claim if Playtest.load failed _ or io.write_stdout failed _ {
+    result == 2
+  } else {
+    last Playtest.load returned loaded
+      and result
+        == if promises.exceeds(history.valid_windows(loaded.events), options.budget.bytes) {
+          1
+        } else {
+          0
+        }
+  }
+
   loaded = Playtest.load(file.path()) catch e {
     return report_error(match e {
       playtest.BadLine(bad) => "{file.text()}: line {bad.line_number}: {bad.reason}"
@@ -120,6 +141,8 @@ fn report(file: cli.File, options: Report) -> u8 {
 }
 
 fn main() -> u8 {
+  claim every report(_, _) returned exit_code { result == exit_code }
+
   command = cli.read<Command>("touched") catch e { return cli.report(e) }
   match command {
     :record(pid, options) => {

@@ -411,6 +411,15 @@ test "the JSON report has every member, with null for what no valid window measu
   })
 }
 
+test "a report that can't be printed is an error, and not a verdict" {
+  with_game(() => {
+    write_file("run", sample_recording)
+    reporter = start_command("report run -b {each(500, 600)}", has_piped_output: true)
+    reporter.close_output()
+    expect reporter.wait_for_exit(1s) == 2 and reporter.stderr().contains("report is incomplete")
+  })
+}
+
 test "a recording whose recorder was killed is reported as far as it goes" {
   with_game(() => {
     recorder = start_recording()
