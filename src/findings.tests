@@ -4,7 +4,7 @@ import ./recording { Event, Header, Mark, Reading, What }
 import ./samples { window }
 
 type Place = menu | cave
-type State = unloaded | untouched | light | heavy
+type State = unloaded | untouched | shrunk | light | heavy
 
 // A sweep is a clear, and then windows and marks in any order.
 type Step = mark(Place) | read(is_long: Bool, file: State, heap: State)
@@ -13,6 +13,7 @@ fn usage(region: Str, state: State) -> (Str, Int, Int) {
   match state {
     :unloaded => (region, 0, 0)
     :untouched => (region, 40, 0)
+    :shrunk => (region, 20, 0)
     :light => (region, 30, 10)
     :heavy => (region, 50, 25)
   }
@@ -37,23 +38,34 @@ fn events_of(sweeps: [List<Step>]) -> List<What> {
   events
 }
 
-// Returns the windows that cross no mark, each with its scene.
-fn valid_windows(events: [What]) -> List<(Text, Reading)> {
-  var valid = List<(Text, Reading)>()
+fn time_of(position: Int) -> Int { position / 2 }  // Times often tie.
+
+fn scene_after(events: [What]) -> Text {
+  if events.last_where(e => e is :mark(_)) is some(:mark(mark)) { mark.scene } else { "menu" }
+}
+
+// `scene` is the one that it began in.
+data Window { scene: Text, from: Int, to: Int, is_valid: Bool, reading: Reading }
+
+fn windows_of(events: [What]) -> List<Window> {
+  var windows = List<Window>()
   for at, event in events {
     :reading(reading) = event else continue
     cleared = events[..at].find_last_where(e => e is :clear) else panic("a sweep has a clear")
-    if events[cleared..at].any(e => e is :mark(_)) { continue }
-    scene = if events[..at].last_where(e => e is :mark(_)) is some(:mark(mark)) {
-      mark.scene
-    } else {
-      "menu"
-    }
-
-    valid.push((scene, reading))
+    windows.push(Window {
+      scene: scene_after(events[..cleared]),
+      from: time_of(cleared),
+      to: time_of(at),
+      is_valid: not events[cleared..at].any(e => e is :mark(_)),
+      reading,
+    })
   }
 
-  valid
+  windows
+}
+
+fn valid_readings(windows: [Window]) -> List<Reading> {
+  windows.filter(w => w.is_valid).map(w => w.reading)
 }
 
 fn touched_in(reading: Reading) -> Int { reading.memory.regions.values().sum(u => u.touched) }
@@ -79,6 +91,11 @@ fn check_scene(scene: SceneFindings, windows: [Reading], budget: Amount) {
   expect names(scene.cold) == model_cold(windows)
   expect Set.of(scene.regions.map(region => region.name))
     == Set.of(windows.flat_map(w => w.memory.regions.keys()))
+  expect scene.regions.map(region => (-region.loaded, region.name)).is_sorted()
+  for region in scene.regions {
+    expect region.loaded == windows.filter_map(w => w.memory.regions.get(region.name)?.loaded).max()
+  }
+
   expect scene.curve.map(point => point.window_ms) == [100, 1000]
   for at, point in scene.curve {
     alike = windows.filter(w => w.window_ms == point.window_ms)
@@ -90,23 +107,60 @@ fn check_scene(scene: SceneFindings, windows: [Reading], budget: Amount) {
   }
 }
 
+fn check_coverage(scene: SceneFindings, windows: [Window], events: [What]) {
+  marks = events.count(e => e == :mark(Mark { scene: scene.name }))
+  expect scene.visits == marks + if scene.name == "menu" { 1 } else { 0 }
+  var played_ms = 0, watched_ms = 0
+  for at in 1..events.size {
+    if scene_after(events[..at]) == scene.name { played_ms += time_of(at) - time_of(at - 1) }
+  }
+
+  valid = windows.filter(w => w.is_valid)
+  for ms in 0..time_of(events.size) {
+    if valid.any(w => w.from <= ms < w.to) { watched_ms += 1 }
+  }
+
+  expect scene.played_ms == played_ms and scene.watched_ms == watched_ms
+  expect scene.discarded_windows == windows.size - valid.size
+  for point in scene.curve {
+    alike = valid.filter(w => w.reading.window_ms == point.window_ms)
+    expect point.lasted_ms == alike.map(w => w.to - w.from).max()
+  }
+}
+
+fn check_cold_list(cold: [ColdRegion], windows: [Window]) {
+  expect cold.map(region => (-region.loaded, region.name)).is_sorted()
+  for region in cold {
+    expect region.loaded
+      == valid_readings(windows).map(w => w.memory.regions[region.name].loaded).min()
+    expect region.touched_in_discarded == windows.any(
+      w => not w.is_valid and (w.reading.memory.regions.get(region.name)?.touched else 0) > 0
+    )
+  }
+}
+
 test "the findings match the model" (sweeps: List<List<Step>>, limit: u8) {
   events = events_of(sweeps)
   var playtest =
     Playtest.new(Header { program: "game", pid: 7, windows_ms: [100, 1000], first_scene: "menu" })
-  for at, what in events { playtest.add(Event { at_ms: at / 2, what }) }  // Times often tie.
+  for at, what in events { playtest.add(Event { at_ms: time_of(at), what }) }
   budget = Int(limit) % 11 * 5
   findings = judge(playtest, budget, 2)
 
-  valid = valid_windows(events)
+  all_windows = windows_of(events)
   has_cave = events.has(:mark(Mark { scene: "cave" }))
   expect findings.scenes.map(scene => scene.name).join(" ")
     == if has_cave { "menu cave" } else { "menu" }
   for scene in findings.scenes {
-    check_scene(scene, valid.filter(pair => pair.0 == scene.name).map(pair => pair.1), budget)
+    own = all_windows.filter(w => w.scene == scene.name)
+    check_scene(scene, valid_readings(own), budget)
+    check_coverage(scene, own, events)
+    check_cold_list(scene.cold, own)
   }
 
-  windows = valid.map(pair => pair.1)
+  check_cold_list(findings.cold_files, all_windows)
+  check_cold_list(findings.cold_other, all_windows)
+  windows = valid_readings(all_windows)
   expect names(findings.cold_files + findings.cold_other) == model_cold(windows)
   expect findings.cold_files.all(region => region.name != "[heap]")
   expect findings.cold_other.all(region => region.name == "[heap]")

@@ -86,6 +86,12 @@ test "a report has the verdicts, the cold files and each scene's curves" {
   expect report("menu", events, 1).contains("300 B  /movie\n  and another 100 B in 2 regions\n")
 }
 
+test "a scene with enough windows is reported with no warning" {
+  text = report("menu", [(0, :clear), (1000, :reading(reading(1000, 501))), (1000, :end)], 3)
+  expect text.contains("== menu: OVER by 1 B ==")
+  expect not text.contains(each("undersampled", "cut short", "unmeasured", "discarded window"))
+}
+
 test "a recording with no windows says that it's too short, and not that nothing is cold" {
   text = report("menu", [], 3)
   expect text.contains("was cut short") and text.contains("The whole recording is undersampled")
