@@ -67,5 +67,5 @@ pub fn Reader.header(edit self) -> Header {
 // A damaged line is never skipped, since it may have been a scene change or a region's only touch.
 pub fn Reader.next_event(edit self) -> Event? {
   line = try @next_line()
-  json.decode<Event>(line) catch e { fail Damaged { reason: "{e}" } }
+  json.decode_strict<Event>(line) catch e { fail Damaged { reason: "{e}" } }
 }

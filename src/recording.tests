@@ -59,6 +59,8 @@ test "a damaged line isn't skipped" {
     (`"at_ms":150`, `"at_ms":-150`),
     (`"touched":4096}}`, `"touched":0}}`),  // The regions no longer add up to the total.
     (`"touched":4096`, `"touched":9999`),
+    (`"unmeasured"`, `"unmeasurid"`),  // These two members would otherwise be taken for 0.
+    (`"touched"`, `"toucled"`),
   )
   Fs.files["run"] = Fs.files["run"].replace(good, bad)
   expect read_events() fails Damaged { .. }
