@@ -15,7 +15,7 @@ To mark scenes from a hotkey, run `mkfifo marks`, add `<> marks` to the command,
 ## Reporting
     touched report play.jsonl --budget 4.5G
 
-It exits with 1 if a scene is over the budget, and with 2 for an error. `--top N` sets how many regions each list shows, and `--json` prints them all, in bytes.
+It exits with 1 if a scene is over the budget, and with 2 for an error. `--top N` sets how many regions each list shows, and `--json` prints them all, in bytes, as in [this example](src/golden/report.json).
 
 This tries both commands on a stand-in game, and takes 9 seconds:
 
@@ -51,11 +51,26 @@ Each scene then has its curve, and a row for each region. An amount is the most 
 Each clear also resets the game's soft-dirty bits, if the kernel has them. That costs the game a minor fault for each page that it then writes, and would confuse a tool such as CRIU.
 
 ## What's proved
-These hold for any events that a recorder could write:
+**The report's figures,** for any events that a recorder could write. src/history.stet says what the events mean, and src/promises.stet what the report has to say.
+- A report is made from every event that's read from the recording, in order. Play begins in the header's first scene, and just the scenes that were played are reported.
 - A window counts once, toward the scene being played, unless a change was marked after its flags were cleared. Then it's in no scene's curves, verdict or cold regions.
-- Each touched amount on a curve, for a scene or a region, is one that a single valid window saw, and no valid window of that length saw more.
+- Each touched amount, for a scene or a region, is one that a single valid window saw, and no valid window of that length saw more.
 - A scene is over budget exactly when one of its valid windows touched more than the budget.
-- A scene is undersampled exactly when it has too few valid windows of the given length. It's then never within budget, and has nothing cold.
-- Otherwise a region is cold exactly when it's in every valid window, untouched. The same goes for the whole recording.
+- `report` exits with 2 if it can't load the recording or print. Otherwise it exits with 1 if any valid window is over the budget, and with 0 if none is.
+- A scene is undersampled exactly when it has too few valid windows of the longest length. It's then never within budget, and has nothing cold.
+- Otherwise a region is cold exactly when every valid window had it loaded and untouched. The same goes for the whole recording.
+- A cold region is in its list once, with the least that any of those windows had loaded. So unloading it would have saved at least that much in each of them.
 
-The rest is only tested. Choosing the longest length and copying those results into the report are compared with a plain model on generated playtests. Parsing, the recording file, the timing of marks and windows, the sizes of cold regions and the printed text have examples, some on a simulated machine with disk faults and power cuts. test/live.py checks the amounts on the real kernel, and that busy memory never reads as untouched. test/large.py tries 60,000 mappings, and an hour's recording.
+**Adding up a reading.** If the kernel's list of mappings is accepted, each measured mapping counts once, in the total and in its own region. A region only reads as untouched if each of its measured mappings did.
+
+**The recorder's order.** A clear is written before it begins, and the flags are only read once it has succeeded. A window holds the latest reading. It's only written after the tester's input has been read again, and the marks from that have been written, once each and in order.
+
+## What's only tested
+- **Timing:** that a mark which has arrived is seen by that read, that a signal drops the open window, and that windows have their lengths. A simulated machine tries a mark, a signal and the game's exit at each millisecond of two sweeps, and generated scene changes among slow clears and stalled reads.
+- **Parsing:** the command line and its defaults, marks, and the kernel's text, including which mappings can be measured and which regions are files.
+- **The recording file:** that it reads back, is never overwritten, and can be reported after a kill, a disk fault or a power cut.
+- **The report's other figures:** visits, times, loaded and unmeasured memory, the warnings about discarded windows, and the order of lists. All but the unmeasured memory are compared with a plain model on generated playtests.
+- **Printing** the figures. One whole report is compared as text, and one as JSON.
+- **The real kernel:** test/live.py checks the amounts, and that busy memory never reads as untouched. test/large.py tries 60,000 mappings, and an hour's recording.
+
+Each reading in a recording is also checked as it's loaded: its regions have to add up to its total, and none may have more touched than loaded.
