@@ -411,6 +411,20 @@ test "the JSON report has every member, with null for what no valid window measu
   })
 }
 
+test "a list shows 15 regions, unless --top says otherwise" {
+  with_game(() => {
+    write_file(
+      "/proc/7/smaps",
+      List.filled_by(20, n => mapping("{n}000", "/{n}.pak", 4, 4)).join(""),
+    )
+    recorder = start_recording()
+    wait(1.5s)
+    finish(recorder)
+    expect run_command("report run -b 1M").stdout.ends_with("  and 5 more regions\n")
+    expect run_command("report run -b 1M --top 2").stdout.ends_with("  and 18 more regions\n")
+  })
+}
+
 test "a report that can't be printed is an error, and not a verdict" {
   with_game(() => {
     write_file("run", sample_recording)
