@@ -134,6 +134,21 @@ test "a window's length counts from the end of a slow clear, which is written be
   })
 }
 
+test "the time that a slow clear takes isn't said to be covered" {
+  with_game(() => {
+    recorder = start_recording()
+    wait(1.5s)
+    set_clear_time(2s)
+    wait(6s)
+    set_clear_time(0s)
+    wait(1s)
+    finish(recorder)
+    expect recorded()
+      == "clear@0 read1000@10 read3000@30 clear@30 read1000@60 read3000@80 clear@80 end@85"
+    expect run_command("report run -b 1M").stdout.contains("Valid windows cover 6.0s")
+  })
+}
+
 test "a mark is written before the window that it cuts, and a new sweep begins" {
   with_game(() => {
     recorder = start_recording()
