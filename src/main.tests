@@ -280,6 +280,26 @@ test "however marks fall among slow clears and reads, no window counts for the w
   })
 }
 
+// A touch is only sure to be seen if it comes after a clear has ended and before a reading begins.
+test "a scene is covered for as long as its windows, and never while its flags are cleared" (
+  clear_ms: Pause,
+  last_ms: Pause,
+) {
+  with_game(() => {
+    set_clear_time(Duration.from_ms(clear_ms))
+    recorder = start_command(short_sweeps)
+    wait(400ms + Duration.from_ms(last_ms))
+    finish(recorder)
+
+    found = json.parse(run_command("report run -b 1M --json").stdout)
+    scene = found.at("scenes").item(0)
+    sweeps = scene.at("curve").item(1).at("windows").int()
+    expect sweeps > 0
+    expect 30 * sweeps <= scene.at("watched_ms").int()
+    expect scene.at("watched_ms").int() <= scene.at("played_ms").int() - clear_ms * sweeps
+  })
+}
+
 test "a signal finishes the recording, which then survives a power cut" {
   with_game(() => {
     recorder = start_recording()
