@@ -42,7 +42,7 @@ Each scene then has its curve, and a row for each region. An amount is the most 
 
 ## What it can't see
 - **A whole scene may touch more than its fullest window.** If a curve is still rising at its end, record again with a longer window.
-- **Cold means that no valid window saw a touch.** Nothing is measured in the moment between a last reading and the next clear, or after a scene's last valid window. The report says how much of each scene is covered, and warns if a discarded window saw a cold region touched.
+- **Cold means that no valid window saw a touch.** A touch can be missed while the flags are being read for the last time and cleared again, and nothing is measured after a scene's last valid window. The report says how much of each scene is covered, without those times, and warns if a discarded window saw a cold region touched.
 - **Only mapped files have names.** A file that the game reads into a buffer counts as that buffer. Memory that's freed before a reading is missed, and so are other processes.
 - **GPU and other device memory, and hugetlbfs pages,** have no usable flags. They're shown as unmeasured, and aren't in the verdict.
 - **Some memory reads too high.** A huge page counts whole, a page that's mapped twice counts twice, and a file such as the C library can read as touched because another process used it.

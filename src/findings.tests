@@ -38,7 +38,9 @@ fn events_of(sweeps: [List<Step>]) -> List<What> {
   events
 }
 
-fn time_of(position: Int) -> Int { position / 2 }  // Times often tie.
+const tick_ms = 100
+
+fn time_of(position: Int) -> Int { position / 2 * tick_ms }  // Times often tie.
 
 fn scene_after(events: [What]) -> Text {
   if events.last_where(e => e is :mark(_)) is some(:mark(mark)) { mark.scene } else { "menu" }
@@ -116,8 +118,10 @@ fn check_coverage(scene: SceneFindings, windows: [Window], events: [What]) {
   }
 
   valid = windows.filter(w => w.is_valid)
-  for ms in 0..time_of(events.size) {
-    if valid.any(w => w.from <= ms < w.to) { watched_ms += 1 }
+  for ms in 0..time_of(events.size) by tick_ms {
+    if valid.any(w => w.from <= ms < w.to and ms < w.from + w.reading.window_ms) {
+      watched_ms += tick_ms
+    }
   }
 
   expect scene.played_ms == played_ms and scene.watched_ms == watched_ms

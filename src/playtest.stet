@@ -25,7 +25,7 @@ pub type Playtest {
   pub readonly scenes: Map<Text, Scene> = Map(),
   pub readonly whole: Tally = Tally.new(),
   pub readonly has_ended: Bool = false,
-  watched_until: Millis = 0,
+  sweep_watched_ms: Millis = 0,  // how much play this sweep's valid windows cover
   pub readonly events: ProofOnly<List<What>> = proof_only([]),
 }
   claim @timeline.scene == history.scene_after(@header.first_scene, @events)
@@ -74,9 +74,9 @@ pub fn Playtest.new(header: Header) -> Playtest {
   playtest
 }
 
-fn Scene.keep(edit self, window: Reading, span: Span, watched_until: Millis) {
+fn Scene.keep(edit self, window: Reading, span: Span, newly_watched_ms: Millis) {
   @tally.add(window)
-  @watched_ms += span.to - max(span.from, watched_until)  // A sweep's windows overlap.
+  @watched_ms += newly_watched_ms
   @lasted_ms[window.window_ms] = max(@lasted_ms.get(window.window_ms) else 0, span.to - span.from)
   @unmeasured = max(@unmeasured, window.memory.unmeasured)
 }
@@ -102,6 +102,14 @@ fn Playtest.end_window(edit self, window_ms: Millis) -> Span {
   }
 
   @timeline.read()
+}
+
+// Returns how much more play a valid window covers than the earlier ones of its sweep did. Only its
+// length counts. The rest of its span went on clearing and reading, when a touch can be missed.
+fn Playtest.watch(edit self, window_ms: Millis, span: Span) -> Millis {
+  earlier = @sweep_watched_ms
+  @sweep_watched_ms = max(earlier, min(window_ms, span.to - span.from))
+  @sweep_watched_ms - earlier
 }
 
 pub fn Playtest.add(edit self, event: Event) {
@@ -148,13 +156,16 @@ pub fn Playtest.add(edit self, event: Event) {
       @timeline.mark(mark.scene)
       @scenes.get_or_insert(mark.scene, Scene {}).visits += 1
     }
-    :clear => @timeline.clear()
+    :clear => {
+      @timeline.clear()
+      @sweep_watched_ms = 0
+    }
     :reading(window) => {
       span = @end_window(window.window_ms)
       if span.is_valid {
-        @scenes[span.scene].keep(window, span, @watched_until)
+        newly_watched_ms = @watch(window.window_ms, span)
+        @scenes[span.scene].keep(window, span, newly_watched_ms)
         @whole.add(window)
-        @watched_until = span.to
       } else {
         @scenes[span.scene].discard(window)
       }

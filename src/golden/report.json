@@ -9,7 +9,7 @@
   "scenes": [
     {
       "name": "menu", "verdict": "within_budget", "is_undersampled": false,
-      "visits": 1, "played_ms": 1100, "watched_ms": 1010, "discarded_windows": 1,
+      "visits": 1, "played_ms": 1100, "watched_ms": 1000, "discarded_windows": 1,
       "loaded": 1190, "touched": 400, "unmeasured": 0,
       "curve": [
         {"window_ms": 100, "windows": 1, "lasted_ms": 110, "touched": 100},
@@ -27,7 +27,7 @@
     },
     {
       "name": "boss", "verdict": "over_budget", "is_undersampled": true,
-      "visits": 1, "played_ms": 200, "watched_ms": 105, "discarded_windows": 0,
+      "visits": 1, "played_ms": 200, "watched_ms": 100, "discarded_windows": 0,
       "loaded": 1090, "touched": 600, "unmeasured": 2048,
       "curve": [
         {"window_ms": 100, "windows": 1, "lasted_ms": 105, "touched": 600},
