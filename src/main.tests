@@ -149,6 +149,28 @@ test "the time that a slow clear takes isn't said to be covered" {
   })
 }
 
+// The game has 4 MiB. It changed the protection of the middle two while the kernel listed them.
+fn set_overlapping() {
+  write_file(
+    "/proc/7/smaps",
+    mapping("100000", "", 3072, 3072, end: "400000")
+      + mapping("200000", "", 3072, 3072, end: "500000"),
+  )
+}
+
+test "pages that the kernel listed twice don't put a scene over the budget" {
+  with_game(() => {
+    set_overlapping()
+    recorder = start_recording()
+    wait(1.2s)
+    set_touched(4096)
+    wait(2s)
+    finish(recorder)
+    expect run_command("report run -b 4M").exit_code == 0
+    expect recorded() == "clear@0 read1000@12 read3000@30 clear@30 end@32"
+  })
+}
+
 test "a mark is written before the window that it cuts, and a new sweep begins" {
   with_game(() => {
     recorder = start_recording()

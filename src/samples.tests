@@ -2,7 +2,8 @@
 import ./memory { Snapshot, Usage }
 import ./recording { Millis, Reading }
 
-// One mapping as the kernel prints it, with amounts in KiB.
+// One mapping as the kernel prints it, with amounts in KiB. By default it ends before the next
+// page.
 pub fn mapping(
   start: Str,
   path: Str,
@@ -10,9 +11,11 @@ pub fn mapping(
   referenced: Int,
   swap: Int = 0,
   flags: Str = "rd mr",
+  end: Str? = none,
 ) -> Text {
+  range = "{start}-{end else start.trim_suffix("000") + "fff"}"
   """
-    {start}-{start}f rw-p 00000000 fe:00 2470                     {path}
+    {range} rw-p 00000000 fe:00 2470                     {path}
     Size:               4096 kB
     Rss:                {resident} kB
     Pss:                   1 kB
