@@ -58,6 +58,40 @@ test "a mapping that's listed again after it has merged counts once" {
   expect snapshot.total == kibibytes(20, 12) and snapshot.regions.size == 2
 }
 
+// A game has eight pages, and a layout has a bit for each page that begins a mapping. The kernel
+// lists the mapping that holds the first page after those it has listed, in the layout of that
+// moment.
+fn listing(touched_pages: u8, layouts: [u8; 8]) -> Text {
+  var text = "", next = 0
+  for layout in layouts {
+    if next == 8 { break }
+    var start = next, end = next + 1
+    while start > 0 and not has_page(layout, start) { start -= 1 }
+    while end < 8 and not has_page(layout, end) { end += 1 }
+    touched = count_pages(touched_pages, start, end)
+    text += mapping("{start}000", "/a", 4 * (end - start), 4 * touched, end: "{end}000")
+    next = end
+  }
+
+  text
+}
+
+fn has_page(pages: u8, page: Int) -> Bool { (Int(pages) >> page) & 1 == 1 }
+
+fn count_pages(pages: u8, start: Int, end: Int) -> Int {
+  List.filled_by(end - start, n => start + n).count(page => has_page(pages, page))
+}
+
+test "however mappings change while they're listed, an accepted list has each page once" (
+  touched_pages: u8,
+  layouts: [u8; 8],
+) {
+  truth = kibibytes(4 * 8, 4 * count_pages(touched_pages, 0, 8))
+  expect parse(listing(touched_pages, [layouts[0]; 8])).total == truth
+  snapshot = parse(listing(touched_pages, layouts)) catch _ { return }
+  expect snapshot.total == truth
+}
+
 test "a name that isn't UTF-8 is kept as well as it can be" {
   text = mapping("1000", "/game/X", 4, 0).bytes.replace("X", [0xff])
   expect parse(text).regions.keys() == ["/game/\u{fffd}"]
