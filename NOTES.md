@@ -18,6 +18,7 @@
 - A scene change happens when its line arrives. Naming the current scene again is a change too, and visits to scenes of the same name are pooled.
 - An empty line marks a scene called `scene N`, where it's the Nth mark. The first scene is `start` unless `--scene` names it.
 - The windows of a sweep share one clear. A mark begins a new sweep at once, and the window that's open when the recording ends is dropped.
+- If the game's mappings change as they're listed, so that two of them overlap, the window is read again until they don't, or a mark comes.
 - An undersampled scene is still over budget if one of its windows is. Its valid windows count toward what's cold throughout. A scene that's only undersampled doesn't change the exit code.
 - A region is all the mappings of one path or kernel name, such as `[heap]`. An unnamed mapping is known by its start address, so it's a new region if that moves.
 - Loaded means in RAM or in swap. A mapping with no pages yet isn't listed. A cold region's size is the least that any valid window had loaded, and other loaded sizes are the most.

@@ -171,6 +171,21 @@ test "pages that the kernel listed twice don't put a scene over the budget" {
   })
 }
 
+test "a list that keeps overlapping doesn't hold up marks, or the end" {
+  with_game(() => {
+    set_overlapping()
+    recorder = start_recording()
+    wait(500ms)
+    recorder.type_text("cave\n")
+    wait(1.2s)
+    recorder.type_text("boss\n")
+    wait(1.2s)
+    if each(true, false) { recorder.close_input() } else { recorder.signal(:int) }
+    expect recorder.wait_for_exit(1s) == 0
+    expect recorded() == "clear@0 <cave>@5 clear@5 <boss>@17 clear@17 end@29"
+  })
+}
+
 test "a mark is written before the window that it cuts, and a new sweep begins" {
   with_game(() => {
     recorder = start_recording()

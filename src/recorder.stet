@@ -4,6 +4,7 @@ import tasks
 import ./game { Game }
 import ./marks { Marks }
 import ./recording { Event, Header, Lengths, Mark, Millis, Reading, What, Writer }
+import ./smaps
 
 pub type Ending = stopped | game_ended
 
@@ -82,10 +83,15 @@ fn Recorder.sweep(edit self, game: Game, windows_ms: [Millis]) -> Ending? {
   @note(:clear)
   if not game.clear_flags() { return :game_ended }
   cleared = Clock.monotonic()
-  for window_ms in windows_ms {
+  var windows_read = 0
+  while windows_ms.get(windows_read) is some(window_ms) {
     changed_before = @wait_until(cleared + Duration.from_ms(window_ms))
     if @should_stop() { return :stopped }
-    memory = game.read_flags() else return :game_ended
+    memory = game.read_flags() catch smaps.Overlapping(_) {
+      // Reading leaves the flags as they are, so the same window can be read again.
+      if changed_before or @note_marks(marks.delay) { break }
+      continue
+    } else return :game_ended
 
     // Reading a large game takes a while. A mark that came meanwhile has to be written first, or
     // the window would pass for valid.
@@ -93,6 +99,7 @@ fn Recorder.sweep(edit self, game: Game, windows_ms: [Millis]) -> Ending? {
     if tasks.is_canceled() { return :stopped }
     @note(:reading(Reading { window_ms, memory }))
     if changed_before or changed_during { break }
+    windows_read += 1
   }
 
   if @should_stop() { :stopped } else { none }

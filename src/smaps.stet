@@ -4,8 +4,12 @@ import ./memory { Amount, Snapshot, Usage }
 
 pub data Malformed { line: Text }
 
+// The list has some pages twice, and there's no telling which of them were touched.
+pub data Overlapping {}
+
 type Mapping {
   start: u64,
+  end: u64,
   region: Text,
   size: Amount? = none,
   resident: Amount? = none,
@@ -25,14 +29,15 @@ fn parse_address(digits: [u8]) -> u64? {
 // Parses a line such as "7f00-7f80 r--p 00000000 fe:00 2470    /game/forest.pak".
 fn parse_heading(line: [u8]) -> Mapping? {
   (range, after_range) = line.cut(' ')
-  start = try parse_address(range.cut('-').0)
+  (first, last) = range.cut('-')
+  (start, end) = (try parse_address(first), try parse_address(try last))
   var rest = try after_range
   for _ in 0..4 { rest = rest.cut(' ').1 else [] }  // permissions, offset, device and inode
 
   // A file keeps its name if it's deleted during play.
   name = rest.trim_start().utf8_lossy()
   path = name.trim_suffix(" (deleted)")
-  Mapping { start, region: if path.is_empty() { "[anon {start.hex(1)}]" } else { path } }
+  Mapping { start, end, region: if path.is_empty() { "[anon {start.hex(1)}]" } else { path } }
 }
 
 fn parse_amount(value: [u8]) -> Amount? {
@@ -87,6 +92,7 @@ fn parse_mappings(text: [u8]) -> List<Mapping> {
     // be listed again. The later entry replaces those that it covers, or they'd count twice.
     mapping = parse_heading(line) else fail malformed(line)
     while mappings.last() is some(last) and last.start >= mapping.start { _ = mappings.pop() }
+    if mappings.last() is some(last) and last.end > mapping.start { fail Overlapping {} }
     mappings.push(mapping)
   }
 
