@@ -1,0 +1,70 @@
+#!/usr/bin/env python3
+# Records a process on the real kernel while its threads end, the first one among them.
+import os
+import subprocess
+import sys
+import time
+from pathlib import Path
+
+PROGRAM = os.environ["PROGRAM"]
+os.environ["HOME"] = os.getcwd()
+
+# The first line of input ends a worker, the second ends the main thread, and the third the game.
+GAME = """
+import ctypes, os, threading
+def play():
+    input()
+    os._exit(0)
+worker = threading.Thread(target=input)
+worker.start()
+print(worker.native_id, flush=True)
+worker.join()
+input()
+threading.Thread(target=play).start()
+ctypes.CDLL(None).pthread_exit(None)
+"""
+
+game = subprocess.Popen(
+    [sys.executable, "-c", GAME], stdin=subprocess.PIPE, stdout=subprocess.PIPE, bufsize=0
+)
+worker = int(game.stdout.readline())
+
+
+def record(pid, out):
+    command = [PROGRAM, "record", str(pid), "-o", out, "-w", "20ms"]
+    return subprocess.Popen(command, stdin=subprocess.PIPE)
+
+
+def wait_until(is_done):
+    deadline = time.monotonic() + 30
+    while not is_done():
+        assert recorder.poll() is None, "the recording ended before the game did"
+        assert time.monotonic() < deadline, "nothing happened"
+        time.sleep(0.01)
+
+
+# A reading of a thread that has ended has no regions.
+def windows():
+    return Path("run").read_text().count('"[stack]"') if Path("run").exists() else 0
+
+
+def wait_for_windows():
+    wanted = windows() + 3
+    wait_until(lambda: windows() >= wanted)
+
+
+recorder = record(worker, "run")
+wait_for_windows()
+
+game.stdin.write(b"\n")
+wait_until(lambda: not Path(f"/proc/{worker}").exists())
+wait_for_windows()
+assert record(game.pid, "second").wait(30) == 2
+
+game.stdin.write(b"\n")
+wait_until(lambda: "zombie" in Path(f"/proc/{game.pid}/status").read_text())
+wait_for_windows()
+
+game.stdin.write(b"\n")
+assert recorder.wait(30) == 0 and game.wait() == 0
+assert windows() == Path("run").read_text().count('"reading"')
