@@ -16,8 +16,13 @@ const sample_report: Str = embed "golden/report.json"  // It has spaces only for
 
 type GameEnd = gone | exiting | replaced
 
+fn stat_line(id: Int, start_time: Int, mapped_bytes: Int) -> Text {
+  "{id} (my (game) 2) S {"0 ".repeat(18)}{start_time} {mapped_bytes} 1 0\n"
+}
+
 fn set_status(start_time: Int = 500, mapped_bytes: Int = 4096) {
-  write_file("/proc/7/stat", "7 (my (game) 2) S {"0 ".repeat(18)}{start_time} {mapped_bytes} 1 0\n")
+  write_file("/proc/7/stat", stat_line(7, start_time, mapped_bytes))
+  write_file("/proc/7/status", "Name:\tTgid: 1\nTgid:\t7\nPid:\t7\n")
 }
 
 // The game has a heap of 4 MiB, and a movie of 2 MiB.
@@ -43,7 +48,7 @@ fn set_clear_time(time: Duration, exit_code: Int = 0) {
 
 fn end_game(how: GameEnd) {
   match how {
-    :gone => for name in ["stat", "smaps"] { remove_file("/proc/7/{name}") }
+    :gone => for name in ["stat", "status", "smaps"] { remove_file("/proc/7/{name}") }
     :exiting => set_status(mapped_bytes: 0)
     :replaced => set_status(start_time: 900)
   }
@@ -403,6 +408,68 @@ test "nothing is recorded of a game that's gone, exiting or replaced" {
 
 fn refusal(message: Str) -> CommandResult {
   CommandResult { exit_code: 2, stderr: "touched: {message}\n" }
+}
+
+table Thread | id: Int {
+  first      | 7
+  second     | 71
+  third      | 72
+}
+
+fn start_thread(id: Int) {
+  for folder in ["/proc/{id}", "/proc/7/task/{id}"] {
+    write_file("{folder}/stat", stat_line(id, 500 + id, 4096))
+    write_file("{folder}/status", "Tgid:\t7\nPid:\t{id}\n")
+    write_file("{folder}/smaps", read_file("/proc/7/smaps") else panic("the game has memory"))
+  }
+}
+
+// The first thread stays as a zombie with no memory, and the others vanish.
+fn end_thread(id: Int) {
+  if id == 7 {
+    set_status(mapped_bytes: 0)
+    write_file("/proc/7/smaps", "")
+    return
+  }
+
+  for name in ["stat", "status", "smaps"] {
+    remove_file("/proc/{id}/{name}")
+    remove_file("/proc/7/task/{id}/{name}")
+  }
+}
+
+type Exits = List<(Thread, Pause)> where it.size <= 4
+
+test "whichever thread is named, a game has one recorder, which goes on until its last thread ends" (
+  named: Thread,
+  named_again: Thread,
+  exits: Exits,
+) {
+  with_game(() => {
+    set_clear_time(15ms)
+    for id in [71, 72] { start_thread(id) }
+    recorder = start_command("record {named.id} -o run -w 10ms -w 30ms")
+    wait(200ms)
+    expect run_command("record {named_again.id} -o other")
+      == refusal("process {named_again.id} is already being recorded")
+    for (thread, pause_ms) in exits {
+      end_thread(thread.id)
+      wait(Duration.from_ms(pause_ms))
+    }
+
+    earlier = recorded_events().size
+    wait(300ms)
+    if Thread.all.all(thread => exits.any(exit => exit.0 == thread)) {
+      expect recorder.wait_for_exit(1s) == 0 and recorder.stderr().contains("the game has ended")
+    } else {
+      expect recorded_events()[earlier..].any(event => event is :reading(_))
+      finish(recorder)
+    }
+
+    for event in recorded_events() {
+      if event is :reading(reading) { expect reading.memory.total.touched == 1024 * 1024 }
+    }
+  })
 }
 
 test "a game that ends during the very first clear leaves no recording" {
