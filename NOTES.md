@@ -26,4 +26,5 @@
 - K, M and G in a budget are powers of 1,024, and a scene that touches exactly the budget is within it.
 - `--json` prints one line, in the form of src/golden/report.json. Every member is always there, and is null if no valid window measured it. An undersampled scene that isn't over budget has the verdict `unknown`.
 - A recording ends before an unfinished last line, or one in which a power cut left zeros. Any other damaged line makes the report fail, and so does an event with an unknown member. There's no checksum, so damage that leaves a possible line, such as another name, isn't noticed.
+- A thread's id stands for its process, and a game has ended when its last thread has.
 - A user can have one recorder on a process at a time. The locks are empty files in ~/.cache/touched.

@@ -30,15 +30,28 @@ fn parse_status(line: [u8]) -> Status? {
   }
 }
 
-// Returns none if there's no such process, or if it has no memory, as when it's exiting.
-fn read_status(pid: Pid) -> Status? {
-  line = io.read("/proc/{pid}/stat") catch e {
-    if io.exists("/proc/{pid}/stat") { fail e }
+// Returns none if the process or thread that the file is about has gone.
+fn read_if_there(path: Path) -> List<u8>? {
+  io.read(path) catch e {
+    if io.exists(path) { fail e }
     return none
   }
+}
 
-  status = parse_status(line) else fail smaps.Malformed { line: line.utf8_lossy() }
-  if status.mapped_bytes > 0 { status } else { none }
+fn read_status(folder: Path) -> Status? {
+  line = try read_if_there("{folder}/stat")
+  parse_status(line) else fail smaps.Malformed { line: line.utf8_lossy() }
+}
+
+// /proc takes any thread's id in place of its process's, and htop shows them alike.
+fn process_of(thread: Pid) -> Pid? {
+  text = (try read_if_there("/proc/{thread}/status")).utf8_lossy()
+  parse_process(text) else fail smaps.Malformed { line: text }
+}
+
+fn parse_process(status: Str) -> Pid? {
+  line = try status.lines().first_where(line => line.starts_with("Tgid:"))
+  Pid.of(try line.trim_prefix("Tgid:").trim().to_int())
 }
 
 // Two recorders would clear each other's flags, and each would take used memory for cold.
@@ -50,15 +63,53 @@ fn lock_process(pid: Pid) -> io.Lock {
   }
 }
 
-pub fn Game.attach(pid: Pid) -> Game {
-  status = read_status(pid) else fail Problem.not_running
+pub fn Game.attach(id: Pid) -> Game {
+  pid = process_of(id) else fail Problem.not_running
+  status = read_status("/proc/{pid}") else fail Problem.not_running
   lock = lock_process(pid)
   game = Game { pid, program: status.program, start_time: status.start_time, lock }
   if not game.clear_flags() { fail Problem.not_running }
   game
 }
 
-fn Game.is_running(self) -> Bool { read_status(@pid)?.start_time == @start_time }
+// The kernel shows the game's memory through each of its threads, until that one begins to exit.
+type Thread { folder: Path, start_time: Int }
+
+fn running_thread(folder: Path) -> Thread? {
+  status = try read_status(folder)
+  if status.mapped_bytes > 0 { Thread { folder, start_time: status.start_time } } else { none }
+}
+
+fn Thread.is_running(self) -> Bool { running_thread(@folder)?.start_time == @start_time }
+
+// Returns none if the game has ended. Its first thread may end long before that.
+fn Game.oldest_thread(self) -> Thread? {
+  process: Path = "/proc/{@pid}"
+  status = try read_status(process)
+  if status.start_time != @start_time { return none }
+  if status.mapped_bytes > 0 { return Thread { folder: process, start_time: @start_time } }
+  ids = io.list_names("{process}/task") catch e {
+    if io.exists("{process}/task") { fail e }
+    return none
+  }
+
+  threads = ids.filter_map(id => running_thread("{process}/task/{id}"))
+  threads.min_by(thread => thread.start_time)
+}
+
+// Calls `use` on a thread's folder, and returns none if the game has ended. If that thread exits
+// meanwhile, the kernel may skip a clear or cut a list short with no error, so this tries another.
+fn Game.through_thread<R: Owned, E>(self, use: fn(Path) -> R fails E) -> R? {
+  loop {
+    thread = try @oldest_thread()
+    answer = use(thread.folder) catch e {
+      if thread.is_running() { fail e }
+      continue
+    }
+
+    if thread.is_running() { return answer }
+  }
+}
 
 // Clears the recently-used flag of each of the game's pages. Returns false if the game has ended.
 //
@@ -66,22 +117,17 @@ fn Game.is_running(self) -> Bool { read_status(@pid)?.start_time == @start_time 
 // the CPU won't set one again while it has that page in its TLB, so the busiest pages would read as
 // untouched. The 4 is there because it makes the kernel flush the TLB.
 pub fn Game.clear_flags(self) -> Bool {
-  if not @is_running() { return false }
-  path: Path = "/proc/{@pid}/clear_refs"
-  start = exec.Start { input_permit: exec.any_input() }
-  outcome = exec.run("dd bs=1 status=none of={exec.any_argument(path)}", start, input: "14")
-  if outcome.output_if_ok() is not none { return true }
-  if not @is_running() { return false }
-  fail Problem.not_cleared(outcome.error.trim().utf8_lossy())
+  outcome = @through_thread(folder => {
+    path: Path = "{folder}/clear_refs"
+    start = exec.Start { input_permit: exec.any_input() }
+    exec.run("dd bs=1 status=none of={exec.any_argument(path)}", start, input: "14")
+  }) else return false
+
+  if outcome.output_if_ok() is none { fail Problem.not_cleared(outcome.error.trim().utf8_lossy()) }
+  true
 }
 
-// Returns none if the game has ended. That's checked after the read, because the kernel cuts the
-// list short, with no error, if the game exits partway through it.
+// Returns none if the game has ended.
 pub fn Game.read_flags(self) -> Snapshot? {
-  text = io.read("/proc/{@pid}/smaps") catch e {
-    if @is_running() { fail e }
-    return none
-  }
-
-  if @is_running() { smaps.parse(text) } else { none }
+  smaps.parse(try @through_thread(folder => io.read("{folder}/smaps")))
 }

@@ -99,6 +99,7 @@ fn recorded() -> Text {
 
 test "the flags are cleared once for each sweep, and read at each length" {
   with_game(() => {
+    sim.set_max_delay(0ms)  // The fake disk's delays would add up, and shift the last times.
     recorder = start_recording()
     wait(4.5s)
     finish(recorder)
