@@ -18,10 +18,10 @@ game = subprocess.Popen("./game", stdin=subprocess.PIPE, stdout=subprocess.PIPE,
 assert game.stdout.readline() == b"menu\n"
 
 
-def record(out):
+def record(out, env=None):
     command = [PROGRAM, "record", str(game.pid), "-o", out, "--scene", "menu"]
     command += ["-w", "200ms", "-w", f"{LONGEST_MS}ms"]
-    return subprocess.Popen(command, stdin=subprocess.PIPE, bufsize=0)
+    return subprocess.Popen(command, stdin=subprocess.PIPE, bufsize=0, env=env)
 
 
 def events(path):
@@ -70,6 +70,11 @@ def cold(regions):
 recorder = record("run")
 wait_for_windows("run", 8)
 assert record("second").wait() == 2 and not Path("second").exists()
+
+# Another user has another home, and so does the same one under sudo.
+other = record("other", env={**os.environ, "HOME": os.path.abspath("elsewhere")})
+other.stdin.close()
+assert other.wait() == 2 and not Path("other").exists()
 
 mark("loading")
 play("forest")
