@@ -27,4 +27,4 @@
 - `--json` prints one line, in the form of src/golden/report.json. Every member is always there, and is null if no valid window measured it. An undersampled scene that isn't over budget has the verdict `unknown`.
 - A recording ends before an unfinished last line, or one in which a power cut left zeros. Any other damaged line makes the report fail, and so does an event with an unknown member. There's no checksum, so damage that leaves a possible line, such as another name, isn't noticed.
 - A thread's id stands for its process, and a game has ended when its last thread has.
-- A user can have one recorder on a process at a time. The locks are empty files in ~/.cache/touched.
+- A process can have one recorder at a time, whoever runs it. The lock is the empty folder /tmp/touched-PID, which is left there.

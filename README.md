@@ -46,7 +46,7 @@ Each scene then has its curve, and a row for each region. An amount is the most 
 - **Only mapped files have names.** A file that the game reads into a buffer counts as that buffer. Memory that's freed before a reading is missed, and so are other processes.
 - **GPU and other device memory, and hugetlbfs pages,** have no usable flags. They're shown as unmeasured, and aren't in the verdict.
 - **Some memory reads too high.** A huge page counts whole, a page that's mapped twice counts twice, and a file such as the C library can read as touched because another process used it.
-- **A machine that's short of memory reads too low,** since the kernel then clears the flags itself. So does a game that another user is recording too.
+- **A machine that's short of memory reads too low,** since the kernel then clears the flags itself. So does a game whose flags another tool is clearing.
 
 Each clear also resets the game's soft-dirty bits, if the kernel has them. That costs the game a minor fault for each page that it then writes, and would confuse a tool such as CRIU.
 

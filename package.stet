@@ -1,7 +1,8 @@
 stet 55 sha384:26ddffcae810c9e652173bd82c143449b901fbec22662ef3d37be99e9c436ea6b13803723d2f2c6d0cbd96cded67af8a
 
 // All that this program may access. If its code needs more, stet check says what to add.
+// It warns that another user could make a folder in /tmp first. That's meant, as they share the lock.
 limits src/main.stet
   may read /proc, args
-  may edit $--out
+  may edit $--out, /tmp/touched-*
   may run dd bs=1 status=none *

@@ -1,7 +1,6 @@
 // The running game, as the kernel shows it in /proc.
 import exec
 import io
-import settings
 import ./memory { Snapshot }
 import ./smaps
 
@@ -54,13 +53,12 @@ fn parse_process(status: Str) -> Pid? {
   Pid.of(try line.trim_prefix("Tgid:").trim().to_int())
 }
 
-// Two recorders would clear each other's flags, and each would take used memory for cold.
+// Two recorders would clear each other's flags, and each would take used memory for cold. All users
+// need the same lock, so it ignores TMPDIR, and is a folder, which anyone who can read it can lock.
 fn lock_process(pid: Pid) -> io.Lock {
-  folder = settings.path("HOME/.cache/touched") else fail settings.invalid("HOME", "it isn't set")
-  io.make_folders(folder)
-  io.lock("{folder}/{pid}.lock", 0s) catch io.Error { reason: :busy, .. } {
-    fail Problem.already_recorded
-  }
+  folder: Path = "/tmp/touched-{pid}"
+  io.make_folders(folder, durable: false)
+  io.lock("{folder}/", 0s) catch io.Error { reason: :busy, .. } { fail Problem.already_recorded }
 }
 
 pub fn Game.attach(id: Pid) -> Game {

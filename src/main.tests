@@ -34,7 +34,7 @@ fn set_touched(heap_kib: Int, movie_kib: Int = 0) {
 }
 
 fn with_game(scene: fn()) {
-  scenarios.run(main, autostart: false, settings: ["HOME=/home/tester"], () => {
+  scenarios.run(main, autostart: false, () => {
     Exec.register("dd", Script { steps: [:read_to_end] })
     set_status()
     set_touched(1024)

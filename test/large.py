@@ -9,7 +9,6 @@ import time
 from pathlib import Path
 
 PROGRAM = os.environ["PROGRAM"]
-os.environ["HOME"] = os.getcwd()
 
 
 def report(path, *options):

@@ -12,7 +12,6 @@ KIB, MIB = 1 << 10, 1 << 20
 WORLD, FRAME = "[anon 100000000]", "[anon 200000000]"
 LONGEST_MS = 400
 
-os.environ["HOME"] = os.getcwd()
 subprocess.run(["cc", "-O1", "-o", "game", Path(__file__).with_name("game.c")], check=True)
 game = subprocess.Popen("./game", stdin=subprocess.PIPE, stdout=subprocess.PIPE, bufsize=0)
 assert game.stdout.readline() == b"menu\n"

@@ -7,7 +7,6 @@ import time
 from pathlib import Path
 
 PROGRAM = os.environ["PROGRAM"]
-os.environ["HOME"] = os.getcwd()
 
 # The first line of input ends a worker, the second ends the main thread, and the third the game.
 GAME = """
