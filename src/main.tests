@@ -97,6 +97,12 @@ fn recorded() -> Text {
     .join(" ")
 }
 
+// Lists each scene of the recording with its verdict.
+fn verdicts() -> List<Text> {
+  found = json.parse(run_command("report run -b 1M --json").stdout)
+  found.at("scenes").items().map(scene => "{scene.at("name").text()} {scene.at("verdict").text()}")
+}
+
 test "the flags are cleared once for each sweep, and read at each length" {
   with_game(() => {
     sim.set_max_delay(0ms)  // The fake disk's delays would add up, and shift the last times.
@@ -273,6 +279,17 @@ test "an unfinished line doesn't hold up the windows" {
     recorder.type_text("ve")
     finish(recorder)
     expect recorded() == "clear@0 read1000@10 read3000@30 clear@30 <cave>@35 end@35"
+  })
+}
+
+test "a short scene that wasn't named doesn't pass as a part of an earlier one" {
+  with_game(() => {
+    recorder = start_command("record 7 -o run -w 1s --scene 'scene 1'")
+    wait(3.5s)
+    recorder.type_text("\n")
+    wait(500ms)
+    finish(recorder)
+    expect verdicts() == ["scene 1 within_budget", "scene 2 unknown"]
   })
 }
 
