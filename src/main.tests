@@ -293,6 +293,34 @@ test "a short scene that wasn't named doesn't pass as a part of an earlier one" 
   })
 }
 
+type SceneNumber = Int where 1 <= it <= 6
+type Lines = List<SceneNumber?> where it.size <= 8
+
+test "whatever the tester has called the other scenes, an unnamed one is new" (
+  first: SceneNumber,
+  lines: Lines,
+) {
+  with_game(() => {
+    recorder = start_command("record 7 -o run --scene 'scene {first}'")
+    for line in lines {
+      recorder.type_text(if line is some(n) { "scene {n}\n" } else { "\n" })
+    }
+
+    finish(recorder)
+
+    var names: List<Text> = ["scene {first}"]
+    for event in recorded_events() {
+      if event is :mark(mark) { names.push(mark.scene) }
+    }
+
+    expect names.size == lines.size + 1
+    for at, line in lines {
+      name = names[at + 1]
+      expect if line is some(n) { name == "scene {n}" } else { not names[..at + 1].has(name) }
+    }
+  })
+}
+
 type Action = nothing | change_scene | stall_reads | free_reads | slow_clears | quick_clears
 type Pause = Int where 0 <= it <= 70
 type Actions = List<(Action, Pause)> where it.size <= 24
