@@ -16,7 +16,7 @@
 
 ## Other rules
 - A scene change happens when its line arrives. Naming the current scene again is a change too, and visits to scenes of the same name are pooled.
-- An empty line marks a scene called `scene N`, where it's the Nth mark. The first scene is `start` unless `--scene` names it.
+- An empty line marks a scene called `scene N`, where it's the Nth mark, or the next number that no earlier scene has. The first scene is `start` unless `--scene` names it.
 - The windows of a sweep share one clear. A mark begins a new sweep at once, and the window that's open when the recording ends is dropped.
 - If the game's mappings change as they're listed, so that two of them overlap, the window is read again until they don't, or a mark comes.
 - An undersampled scene is still over budget if one of its windows is. Its valid windows count toward what's cold throughout. A scene that's only undersampled doesn't change the exit code.

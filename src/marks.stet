@@ -9,15 +9,25 @@ pub type Marks {
   pub readonly has_ended: Bool = false,
   unfinished_line: List<u8> = [],
   count: Int = 0,
+  scenes: Set<Text>,
 }
 
-pub fn Marks.new() -> Marks { Marks {} }
+pub fn Marks.new(first_scene: Text) -> Marks { Marks { scenes: Set.of([first_scene]) } }
+
+// Scenes of the same name are pooled, so a name that's made up mustn't be an earlier scene's.
+fn Marks.unused_name(self) -> Text {
+  var number = @count
+  while @scenes.has("scene {number}") { number += 1 }
+  "scene {number}"
+}
 
 // A bare Enter still marks a change, for a tester who has no time to type.
 fn Marks.name(edit self, line: [u8]) -> Text {
   @count += 1
-  name = line.trim()
-  if name.is_empty() { "scene {@count}" } else { name.utf8_lossy() }
+  typed = line.trim()
+  name = if typed.is_empty() { @unused_name() } else { typed.utf8_lossy() }
+  @scenes.add(name)
+  name
 }
 
 fn Marks.add_input(edit self, bytes: [u8]) -> List<Text> {

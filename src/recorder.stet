@@ -115,7 +115,7 @@ pub fn record(game: Game, path: Path, windows_ms: Lengths, first_scene: Str) -> 
   header = Header { program: game.program, pid: game.pid, windows_ms, first_scene }
   var recorder = Recorder {
     writer: Writer.create(path, header),
-    marks: Marks.new(),
+    marks: Marks.new(first_scene),
     began: Clock.monotonic(),
   }
 
