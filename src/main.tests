@@ -596,6 +596,29 @@ test "the JSON report has every member, with null for what no valid window measu
   })
 }
 
+test "files whose names differ only in bytes that aren't UTF-8 are told apart" {
+  with_game(() => {
+    text = mapping("1000", "/game/Y.pak", 8, 8) + mapping("2000", "/game/Z.pak", 2048, 0)
+    write_file("/proc/7/smaps", text.bytes.replace("Y", [0x90]).replace("Z", [0x8a]))
+    recorder = start_recording()
+    wait(3.5s)
+    finish(recorder)
+    report = run_command("report run -b 1M --min-windows 1").stdout
+    expect report.contains("Files cold throughout:\n  2.0 MiB  /game/\\x\{8a}.pak\n")
+    expect report.contains("8.0 KiB  /game/\\x\{90}.pak\n")
+  })
+}
+
+test "scenes whose names differ only in bytes that aren't UTF-8 are told apart" {
+  with_game(() => {
+    recorder = start_command("record 7 -o run -w 1s", piped_input: [0xe8, 10, 0xe9, 10])
+    expect recorder.wait_for_exit(1s) == 0
+    expect verdicts().size == 3
+    report = run_command("report run -b 1M").stdout
+    expect report.contains(each(`== \x{e8}: `, `== \x{e9}: `, "\n\\x\{e8}  ", "\n\\x\{e9}  "))
+  })
+}
+
 test "a list shows 15 regions, unless --top says otherwise" {
   with_game(() => {
     write_file(
