@@ -21,6 +21,7 @@
 - If the game's mappings change as they're listed, so that two of them overlap, the window is read again until they don't, or a mark comes.
 - An undersampled scene is still over budget if one of its windows is. Its valid windows count toward what's cold throughout. A scene that's only undersampled doesn't change the exit code.
 - A region is all the mappings of one path or kernel name, such as `[heap]`. An unnamed mapping is known by its start address, so it's a new region if that moves.
+- A byte of a name that isn't UTF-8 is shown as an escape, such as `\x{8a}`. In JSON it's the character U+10FE00 plus that byte.
 - Loaded means in RAM or in swap. A mapping with no pages yet isn't listed. A cold region's size is the least that any valid window had loaded, and other loaded sizes are the most.
 - Shared memory has a path, but is listed as other memory and not as a file.
 - K, M and G in a budget are powers of 1,024, and a scene that touches exactly the budget is within it.

@@ -1,5 +1,6 @@
 // The tester's scene marks, which are the lines of standard input.
 import io
+import system
 import tasks
 
 // How long to wait for input that's already on its way.
@@ -25,7 +26,7 @@ fn Marks.unused_name(self) -> Text {
 fn Marks.name(edit self, line: [u8]) -> Text {
   @count += 1
   typed = line.trim()
-  name = if typed.is_empty() { @unused_name() } else { typed.utf8_lossy() }
+  name = if typed.is_empty() { @unused_name() } else { system.decode_file_name(typed) }
   @scenes.add(name)
   name
 }

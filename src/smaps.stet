@@ -1,5 +1,6 @@
 // Parses /proc/PID/smaps, which has a heading line for each mapping, and then a line for each of
 // that mapping's counters.
+import system
 import ./memory { Amount, Snapshot, Usage }
 
 pub data Malformed { line: Text }
@@ -35,7 +36,7 @@ fn parse_heading(line: [u8]) -> Mapping? {
   for _ in 0..4 { rest = rest.cut(' ').1 else [] }  // permissions, offset, device and inode
 
   // A file keeps its name if it's deleted during play.
-  name = rest.trim_start().utf8_lossy()
+  name = system.decode_file_name(rest.trim_start())
   path = name.trim_suffix(" (deleted)")
   Mapping { start, end, region: if path.is_empty() { "[anon {start.hex(1)}]" } else { path } }
 }

@@ -92,9 +92,9 @@ test "however mappings change while they're listed, an accepted list has each pa
   expect snapshot.total == truth
 }
 
-test "a name that isn't UTF-8 is kept as well as it can be" {
+test "a name that isn't UTF-8 is kept exactly" {
   text = mapping("1000", "/game/X", 4, 0).bytes.replace("X", [0xff])
-  expect parse(text).regions.keys() == ["/game/\u{fffd}"]
+  expect parse(text).regions.keys() == ["/game/\u{10feff}"]
 }
 
 test "a counter that's missing or impossible is never taken for zero" {

@@ -1,5 +1,6 @@
 // Lays out the findings for a terminal: the verdicts, what stayed cold, and then each scene.
 import printf
+import system
 import unicode
 import ./findings { ColdRegion, Findings, Point, SceneFindings }
 import ./memory { Amount }
@@ -8,8 +9,9 @@ import ./recording { Millis }
 const bar_width = 24
 const discarded_warning = "but touched in a discarded window"
 
-// Names come from the game and the tester, and mustn't be able to control the terminal.
-fn safe(name: Str) -> Text { printf.replace_control_chars(name) }
+// Names come from the game and the tester, and mustn't be able to control the terminal. What
+// can't be shown is escaped, so that two such names don't look alike.
+fn safe(name: Str) -> Text { "{system.unquoted_line(name)}" }
 
 fn size(amount: Int?) -> Text { printf.format_size(amount else return "-", :binary) }
 
@@ -39,7 +41,7 @@ fn summary(found: Findings) -> Text {
     }
 
     rows.push([
-      scene.name,
+      safe(scene.name),
       seconds(scene.played_ms),
       size(scene.loaded),
       size(scene.touched),
@@ -58,7 +60,7 @@ fn total_size(cold: [ColdRegion]) -> Text {
 fn cold_list(title: Str, cold: [ColdRegion], top: Int) -> Text {
   if cold.is_empty() { return "{title}: none\n" }
   rows = cold.first_items(top).map(region => {
-    var row: List<Text> = [size(region.loaded), region.name]
+    var row: List<Text> = [size(region.loaded), safe(region.name)]
     if region.touched_in_discarded { row.push(discarded_warning) }
     row
   })
@@ -119,7 +121,7 @@ fn region_table(scene: SceneFindings, top: Int) -> Text {
   for region in scene.regions.first_items(top) {
     var row: List<Text> = [size(region.loaded)]
     for touched in region.curve { row.push(size(touched)) }
-    row.push(labels.get(region.name) else region.name)
+    row.push(safe(labels.get(region.name) else region.name))
     rows.push(row)
   }
 
