@@ -518,6 +518,38 @@ test "whichever thread is named, a game has one recorder, which goes on until it
   })
 }
 
+test "a list that the game's exit cuts short or takes away isn't a window" {
+  with_game(() => {
+    recorder = start_recording()
+    wait(500ms)
+
+    // The game ends during the read, or during the check just before it.
+    scenarios.set_disk_fault(:stalled("/proc/7/{each("smaps", "stat")}"))
+    wait(1s)
+    write_file("/proc/7/smaps", mapping("1000", "[heap]", 4096, 0))
+    end_game(each(GameEnd.all))
+    scenarios.set_disk_fault(:ok)
+    expect recorder.wait_for_exit(2s) == 0 and recorder.stderr().contains("the game has ended")
+    expect recorded_events() == [:clear, :end]
+  })
+}
+
+test "a clear is done again if its thread exits meanwhile, whatever dd says" {
+  with_game(() => {
+    start_thread(71)
+    recorder = start_recording()
+    wait(1.5s)
+    set_clear_time(1s, exit_code: each(0, 1))
+    wait(2s)
+    end_thread(7)
+    set_clear_time(0s)
+    wait(1s)
+    finish(recorder)
+    expect Exec.calls.last_items(2).map(call => call[3])
+      == ["of=/proc/7/clear_refs", "of=/proc/7/task/71/clear_refs"]
+  })
+}
+
 test "a game that ends during the very first clear leaves no recording" {
   with_game(() => {
     set_clear_time(1s, exit_code: 1)

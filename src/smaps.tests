@@ -48,6 +48,10 @@ test "shared memory is measured, and the kernel's clock pages are left out" {
   expect snapshot.total == kibibytes(16, 8) and snapshot.unmeasured == 0
 }
 
+test "a folder whose name begins like /dev doesn't hold devices" {
+  expect parse(mapping("1000", "/devkit/forest.pak", 8, 4)).total == kibibytes(8, 4)
+}
+
 test "a mapping that's listed again after it has merged counts once" {
   snapshot = parse(concat([
     mapping("1000", "", 4, 4),
