@@ -4,6 +4,11 @@
 - **Is the budget about touched memory or loaded memory?** It's taken to be about touched memory: a scene is over if any one of its valid windows is. Loaded memory is shown beside it.
 - **Can a region be cold if some valid window didn't have it loaded?** It's taken that it can't, since that window didn't show it untouched. So a file that only one level loads can be cold in that level, but not throughout.
 - **How short is a short scene?** One with fewer than three valid windows of the longest length, which is about 30 seconds by default. `--min-windows` changes that.
+- **Should `report` exit with 0 when it couldn't judge?** It does, for undersampled scenes, a recording that was cut short, and even one with no windows. A script that reads only the exit code takes those for a pass. They could have a code of their own.
+- **Should the window that's open at the end be read?** It's dropped, so a file that's first used in the last 7 seconds can be called cold with no warning. A last reading could give the warning, as a discarded window does.
+- **Should a scene be warned of touches in the window that led into it?** It isn't, so a file that's only used in its first moment is cold there. The warning would also fall on all that the last scene was using.
+- **Is it enough to count pages by mapping?** That's all the kernel's list gives. It's why pages can count twice or be missed, as README.md lists, which are exceptions to rule 6 and can tip a verdict. Knowing each page would take root and the kernel's idle page tracking, and still miss freed pages.
+- **Should a recording have checksums?** It has none. If a mark's line is lost, the window that it cut counts as valid, and one stray zero ends the recording there.
 
 ## Rules that must always hold
 1. A window that crosses a scene change counts toward no scene.
@@ -26,6 +31,6 @@
 - Shared memory has a path, but is listed as other memory and not as a file.
 - K, M and G in a budget are powers of 1,024, and a scene that touches exactly the budget is within it.
 - `--json` prints one line, in the form of src/golden/report.json. Every member is always there, and is null if no valid window measured it. An undersampled scene that isn't over budget has the verdict `unknown`.
-- A recording ends before an unfinished last line, or one in which a power cut left zeros. Any other damaged line makes the report fail, and so does an event with an unknown member. There's no checksum, so damage that leaves a possible line, such as another name, isn't noticed.
+- A recording ends before an unfinished last line, or one in which a power cut left zeros. Any other damaged line makes the report fail, and so does an event with an unknown member.
 - A thread's id stands for its process, and a game has ended when its last thread has.
 - A process can have one recorder at a time, whoever runs it. The lock is the empty folder /tmp/touched-PID, which is left there.

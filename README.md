@@ -42,10 +42,13 @@ Each scene then has its curve, and a row for each region. An amount is the most 
 
 ## What it can't see
 - **A whole scene may touch more than its fullest window.** If a curve is still rising at its end, record again with a longer window.
-- **Cold means that no valid window saw a touch.** A touch can be missed while the flags are being read for the last time and cleared again, and nothing is measured after a scene's last valid window. The report says how much of each scene is covered, without those times, and warns if a discarded window saw a cold region touched.
-- **Only mapped files have names.** A file that the game reads into a buffer counts as that buffer. Memory that's freed before a reading is missed, and so are other processes.
+- **Cold means that no valid window saw a touch.** A touch can be missed while the flags are being read for the last time and cleared again, and nothing is measured after a scene's last valid window. The report says how much of each scene is covered, without those times, and warns if a discarded window saw a cold region touched. That warning is given for the whole recording and the scene that was left, and not for the one that was entered.
+- **Only mapped files have names.** A file that the game reads into a buffer counts as that buffer. Other processes aren't measured.
+- **Memory that's freed before a reading is missed.** So a streamed file can be called cold, if the game drops each part after using it, and leaves another part loaded.
+- **A region is only cold as a whole,** and the kernel joins neighbouring unnamed mappings. So an unused allocation beside a busy one shows only as a row with much more loaded than touched.
+- **A paused game touches little,** and its scene can pass. Mark a pause as a scene of its own.
 - **GPU and other device memory, and hugetlbfs pages,** have no usable flags. They're shown as unmeasured, and aren't in the verdict.
-- **Some memory reads too high.** A huge page counts whole, a page that's mapped twice counts twice, and a file such as the C library can read as touched because another process used it.
+- **Some memory reads too high.** A huge page counts whole. A page that's mapped twice counts twice, in a cold size too, and so can one that the game moves with `mremap` during a reading. A file such as the C library can read as touched because another process used it.
 - **A machine that's short of memory reads too low,** since the kernel then clears the flags itself. So does a game whose flags another tool is clearing.
 
 Each clear also resets the game's soft-dirty bits, if the kernel has them. That costs the game a minor fault for each page that it then writes, and would confuse a tool such as CRIU.
@@ -59,18 +62,19 @@ Each clear also resets the game's soft-dirty bits, if the kernel has them. That 
 - `report` exits with 2 if it can't load the recording or print. Otherwise it exits with 1 if any valid window is over the budget, and with 0 if none is.
 - A scene is undersampled exactly when it has too few valid windows of the longest length. It's then never within budget, and has nothing cold.
 - Otherwise a region is cold exactly when every valid window had it loaded and untouched. The same goes for the whole recording.
-- A cold region is in its list once, with the least that any of those windows had loaded. So unloading it would have saved at least that much in each of them.
+- A cold region is in its list once, with the least that any of those windows read as loaded.
 
-**Adding up a reading.** If the kernel's list of mappings is accepted, each measured mapping counts once, in the total and in its own region. A region only reads as untouched if each of its measured mappings did.
+**Adding up a reading.** Once the kernel's list of mappings has been parsed and accepted, each measured mapping counts once, in the total and in its own region. A region only reads as untouched if each of its measured mappings did.
 
 **The recorder's order.** A clear is written before it begins, and the flags are only read once it has succeeded. A window holds the latest reading. It's only written after the tester's input has been read again, and the marks from that have been written, once each and in order.
 
 ## What's only tested
-- **Timing:** that a mark which has arrived is seen by that read, that a signal drops the open window, and that windows have their lengths. A simulated machine tries a mark, a signal and the game's exit at each millisecond of two sweeps, and generated scene changes among slow clears and stalled reads.
-- **Parsing:** the command line and its defaults, marks, and the kernel's text, including which mappings can be measured and which regions are files.
+- **Timing:** that a mark which has arrived is seen by that read, that a signal drops the open window, and that each window is read, and has its length. A simulated machine tries a mark, a signal and the game's exit at each millisecond of two sweeps, and generated scene changes among slow clears and stalled reads.
+- **Parsing:** the command line and its defaults, marks, and the kernel's text, including which mappings can be measured and which regions are files. Generated tests check that an unnamed scene is always new, and that no page counts twice when mappings split and merge as they're listed.
+- **Following the game:** that it has one recorder, which goes on until its last thread ends.
 - **The recording file:** that it reads back, is never overwritten, and can be reported after a kill, a disk fault or a power cut.
 - **The report's other figures:** visits, times, loaded and unmeasured memory, the warnings about discarded windows, and the order of lists. All but the unmeasured memory are compared with a plain model on generated playtests.
 - **Printing** the figures. One whole report is compared as text, and one as JSON.
-- **The real kernel:** test/live.py checks the amounts, and that busy memory never reads as untouched. test/large.py tries 60,000 mappings, and an hour's recording.
+- **The real kernel:** test/live.py checks the amounts, and that busy memory never reads as untouched. test/threads.py ends a game's threads in turn. test/large.py tries 60,000 mappings, and an hour's recording.
 
 Each reading in a recording is also checked as it's loaded: its regions have to add up to its total, and none may have more touched than loaded.
