@@ -7,12 +7,13 @@ import server/scenarios {
 }
 import sim
 import ./recording { Event, Header, Mark, What }
-import ./samples { mapping }
+import ./samples { mapping, window }
 
 with scenarios
 
 const sample_recording: Str = embed "golden/recording.jsonl"
 const sample_report: Str = embed "golden/report.json"  // It has spaces only for the reader's sake.
+const expected_reports = embed "golden/reports/"
 
 type GameEnd = gone | exiting | replaced
 
@@ -615,6 +616,74 @@ test "report exits with 1 just when a scene is over the budget" {
     over = run_command("report run --budget 1048575 --json")
     expect over.exit_code == 1
     expect json.parse(over.stdout).at("scenes").item(0).at("verdict").text() == "over_budget"
+  })
+}
+
+const mib = 1 << 20
+
+// A sweep of one window for each amount, in a game with a heap of 64 MiB and an unused movie.
+fn sweeps(heap_mib: [Int]) -> List<What> {
+  var events = List<What>()
+  for touched in heap_mib {
+    reading = window(1000, [("[heap]", 64 * mib, touched * mib), ("/game/movies.pak", 32 * mib, 0)])
+    events += [:clear, :reading(reading)]
+  }
+
+  events
+}
+
+fn visit(scene: Str, heap_mib: [Int]) -> List<What> {
+  [What.mark(Mark { scene })] + sweeps(heap_mib)
+}
+
+// Play begins in the menu, and only windows take time.
+fn recording_of(events: [What]) -> Text {
+  header = Header { program: "game", pid: 7, windows_ms: [1000], first_scene: "menu" }
+  var text = json.encode(header) + "\n", at_ms = 0
+  for what in events {
+    if what is :reading(reading) { at_ms += reading.window_ms }
+    text += json.encode(Event { at_ms, what }) + "\n"
+  }
+
+  text
+}
+
+fn report_on(contents: Str, options: Str = "") -> CommandResult {
+  write_file("run", contents)
+  run_command("report run --budget 40M {options}")
+}
+
+fn expected_report(name: Str) -> Text {
+  file = expected_reports.first_where(file => file.0 == name) else panic("there's no such report")
+  file.1.utf8_lossy()
+}
+
+fn error_lines(messages: [Text]) -> Text { messages.map(line => "touched: {line}\n").join("") }
+
+fn not_judged(report_name: Str, reasons: [Text]) -> CommandResult {
+  CommandResult { exit_code: 3, stdout: expected_report(report_name), stderr: error_lines(reasons) }
+}
+
+test "a recording with an undersampled scene doesn't pass" {
+  with_game(() => {
+    played = recording_of(sweeps([4, 40, 5]) + visit("boss", [30, 30]) + [:end])
+    expect report_on(played) == not_judged("short-boss.txt", ["undersampled: boss"])
+  })
+}
+
+test "a zero byte doesn't get an over-budget recording passed" {
+  with_game(() => {
+    played = recording_of(sweeps([4, 40, 5]) + visit("boss", [60, 60, 60]) + [:end])
+    expect report_on(played).exit_code == 1
+    expect report_on(played.replace("mark", "m\u{0}rk"), "--json")
+      == not_judged("zero-byte.json", ["the recording was cut short"])
+  })
+}
+
+test "a recording with no windows doesn't pass" {
+  with_game(() => {
+    expect report_on(recording_of([:end]), "--json")
+      == not_judged("no-windows.json", ["undersampled: menu", "no scene was judged"])
   })
 }
 
