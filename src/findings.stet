@@ -128,6 +128,7 @@ fn judge_scene(
 
 pub fn judge(playtest: Playtest, budget: Amount, min_windows: MinWindows) -> Findings {
   claim result.budget == budget and result.sampling.min_windows == min_windows
+  claim result.is_complete == history.is_complete(playtest.events)
   claim playtest.header.windows_ms.has(result.sampling.longest_ms)
   claim every length in playtest.header.windows_ms { length <= result.sampling.longest_ms }
 

@@ -10,6 +10,8 @@ pub spec fn was_played(first_scene: Text, events: [What], scene: Text) -> Bool {
   scene == first_scene or any event in events { event is :mark(mark) and mark.scene == scene }
 }
 
+pub spec fn is_complete(events: [What]) -> Bool { events.last() is some(:end) }
+
 // Whether a window that ends after these events crosses a scene change.
 pub spec fn has_mark_since_clear(events: [What]) -> Bool {
   last = events.last() else return false

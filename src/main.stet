@@ -113,8 +113,10 @@ fn report(file: cli.File, options: Report) -> u8 {
       and result
         == if promises.exceeds(history.valid_windows(loaded.events), options.budget.bytes) {
           1
-        } else {
+        } else if promises.was_judged(loaded, options.min_windows) {
           0
+        } else {
+          3
         }
   }
 

@@ -687,6 +687,36 @@ test "a recording with no windows doesn't pass" {
   })
 }
 
+type Place = menu | loading | loading2
+type WindowCount = Int where 0 <= it <= 4
+type Visits = List<(Place, WindowCount)> where it.size <= 4
+
+test "the exit code and the reasons for it match a model" (
+  visits: Visits,
+  over_in: Place?,
+  is_complete: Bool,
+) {
+  var events = List<What>(), windows = Map.of_pairs([(Place.menu, 0)])
+  for (place, count) in visits {
+    events += visit(place.name, List.filled(count, if over_in == place { 41 } else { 40 }))
+    windows.get_or_insert(place, 0) += count
+  }
+
+  var reasons = List<Text>()
+  if is_complete { events.push(:end) } else { reasons.push("the recording was cut short") }
+  for place, count in windows {
+    if count < 3 { reasons.push("undersampled: {place.name}") }
+  }
+
+  if windows.all((_, count) => count < 3) { reasons.push("no scene was judged") }
+  is_over = windows.any((place, count) => over_in == place and count > 0)
+  with_game(() => {
+    outcome = report_on(recording_of(events))
+    expect outcome.exit_code == if is_over { 1 } else if reasons.is_empty() { 0 } else { 3 }
+    expect outcome.stderr == if is_over { "" } else { error_lines(reasons) }
+  })
+}
+
 // The recording is written out too, since a later release has to read today's recordings.
 test "the JSON report has every member, with null for what no valid window measured" {
   with_game(() => {

@@ -30,6 +30,7 @@ pub type Playtest {
 }
   claim @timeline.scene == history.scene_after(@header.first_scene, @events)
   claim @timeline.has_changed_since_clear() == history.has_mark_since_clear(@events)
+  claim @has_ended == history.is_complete(@events)
 
   // It has just the scenes that were played, and each has just its own valid windows.
   claim every name: Text {

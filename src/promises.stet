@@ -5,7 +5,7 @@ import ./history { valid_windows, valid_windows_in }
 import ./memory { Amount }
 import ./playtest { Playtest }
 import ./recording { Millis, Reading }
-import ./tally { Sampling, Tally, is_least_loaded, shows_untouched }
+import ./tally { MinWindows, Sampling, Tally, is_least_loaded, shows_untouched }
 
 pub spec fn is_short(windows: [Reading], sampling: Sampling) -> Bool {
   windows.count(window => window.window_ms == sampling.longest_ms) < sampling.min_windows
@@ -42,6 +42,18 @@ pub proof fn exceeds_in_a_scene(playtest: Playtest, count: Int, budget: Amount) 
 
     prove if is_over {
       exceeds(valid_windows_in(first_scene, events, current), budget)
+    }
+  }
+}
+
+// Whether enough was recorded for a pass, given that no window is over the budget.
+pub spec fn was_judged(playtest: Playtest, min_windows: MinWindows) -> Bool {
+  (first_scene, events) = (playtest.header.first_scene, playtest.events)
+  longest_ms = playtest.header.windows_ms.max() else return false
+  sampling = Sampling { longest_ms, min_windows }
+  history.is_complete(events) and every scene: Text {
+    if history.was_played(first_scene, events, scene) {
+      not is_short(valid_windows_in(first_scene, events, scene), sampling)
     }
   }
 }
