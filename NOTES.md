@@ -4,7 +4,6 @@
 - **Is the budget about touched memory or loaded memory?** It's taken to be about touched memory: a scene is over if any one of its valid windows is. Loaded memory is shown beside it.
 - **Can a region be cold if some valid window didn't have it loaded?** It's taken that it can't, since that window didn't show it untouched. So a file that only one level loads can be cold in that level, but not throughout.
 - **How short is a short scene?** One with fewer than three valid windows of the longest length, which is about 30 seconds by default. `--min-windows` changes that.
-- **Should `report` exit with 0 when it couldn't judge?** It does, for undersampled scenes, a recording that was cut short, and even one with no windows. A script that reads only the exit code takes those for a pass. They could have a code of their own.
 - **Should the window that's open at the end be read?** It's dropped, so a file that's first used in the last 7 seconds can be called cold with no warning. A last reading could give the warning, as a discarded window does.
 - **Should a scene be warned of touches in the window that led into it?** It isn't, so a file that's only used in its first moment is cold there. The warning would also fall on all that the last scene was using.
 - **Is it enough to count pages by mapping?** That's all the kernel's list gives. It's why pages can count twice or be missed, as README.md lists, which are exceptions to rule 6 and can tip a verdict. Knowing each page would take root and the kernel's idle page tracking, and still miss freed pages.
@@ -18,13 +17,14 @@
 5. A short scene is marked as undersampled, and is never passed as within budget.
 6. Memory that the game keeps using doesn't read as untouched.
 7. A playtest isn't lost: a recording is never overwritten, and one that was cut short can still be reported.
+8. `report` exits with 0 only if the recording is complete, and every scene is within budget.
 
 ## Other rules
 - A scene change happens when its line arrives. Naming the current scene again is a change too, and visits to scenes of the same name are pooled.
 - An empty line marks a scene called `scene N`, where it's the Nth mark, or the next number that no earlier scene has. The first scene is `start` unless `--scene` names it.
 - The windows of a sweep share one clear. A mark begins a new sweep at once, and the window that's open when the recording ends is dropped.
 - If the game's mappings change as they're listed, so that two of them overlap, the window is read again until they don't, or a mark comes.
-- An undersampled scene is still over budget if one of its windows is. Its valid windows count toward what's cold throughout. A scene that's only undersampled doesn't change the exit code.
+- An undersampled scene is still over budget if one of its windows is. Its valid windows count toward what's cold throughout.
 - A region is all the mappings of one path or kernel name, such as `[heap]`. An unnamed mapping is known by its start address, so it's a new region if that moves.
 - A byte of a name that isn't UTF-8 is shown as an escape, such as `\x{8a}`. In JSON it's the character U+10FE00 plus that byte.
 - Loaded means in RAM or in swap. A mapping with no pages yet isn't listed. A cold region's size is the least that any valid window had loaded, and other loaded sizes are the most.

@@ -15,7 +15,14 @@ To mark scenes from a hotkey, run `mkfifo marks`, add `<> marks` to the command,
 ## Reporting
     touched report play.jsonl --budget 4.5G
 
-It exits with 1 if a scene is over the budget, and with 2 for an error. `--top N` sets how many regions each list shows, and `--json` prints them all, in bytes, as in [this example](src/golden/report.json).
+| Exit code | Meaning |
+|-|-|
+| 0 | The recording is complete, and every scene is within the budget. |
+| 1 | A scene is over the budget. |
+| 2 | There was an error. |
+| 3 | No scene is over, but the recording was cut short or is still being made, or a scene is undersampled. Standard error has a line for each reason. |
+
+`--top N` sets how many regions each list shows, and `--json` prints them all, in bytes, as in [this example](src/golden/report.json).
 
 This tries both commands on a stand-in game, and takes 9 seconds:
 
@@ -59,7 +66,7 @@ Each clear also resets the game's soft-dirty bits, if the kernel has them. That 
 - A window counts once, toward the scene being played, unless a change was marked after its flags were cleared. Then it's in no scene's curves, verdict or cold regions.
 - Each touched amount, for a scene or a region, is one that a single valid window saw, and no valid window of that length saw more.
 - A scene is over budget exactly when one of its valid windows touched more than the budget.
-- `report` exits with 2 if it can't load the recording or print. Otherwise it exits with 1 if any valid window is over the budget, and with 0 if none is.
+- `report` exits with 2 if it can't load the recording or print. Otherwise it exits with 1 if any valid window is over the budget. If none is, it exits with 0 when the recording is complete and no scene is undersampled, and with 3 in every other case.
 - A scene is undersampled exactly when it has too few valid windows of the longest length. It's then never within budget, and has nothing cold.
 - Otherwise a region is cold exactly when every valid window had it loaded and untouched. The same goes for the whole recording.
 - A cold region is in its list once, with the least that any of those windows read as loaded.

@@ -187,3 +187,22 @@ pub fn Findings.is_over_budget(self) -> Bool {
 
   @scenes.any(scene => scene.verdict is :over_budget)
 }
+
+// A reason not to pass a recording, even if no scene is over the budget.
+pub type Doubt = cut_short | undersampled(scene: Text) | nothing_judged
+
+pub fn Findings.doubts(self) -> List<Doubt> {
+  claim result.is_empty()
+    == (@is_complete
+      and (any scene in @scenes { not scene.is_undersampled })
+      and every scene in @scenes { not scene.is_undersampled })
+
+  var doubts = List<Doubt>()
+  if not @is_complete { doubts.push(:cut_short) }
+  for scene in @scenes {
+    if scene.is_undersampled { doubts.push(:undersampled(scene.name)) }
+  }
+
+  if @scenes.all(scene => scene.is_undersampled) { doubts.push(:nothing_judged) }
+  doubts
+}

@@ -22,7 +22,7 @@ import ./text_report
 // Measures how much of a running game's memory each scene really uses.
 type Command =
   | record(pid: Pid, Record)  // measure a game, and take each line of input as a new scene's name
-  | report(file: cli.File, Report)  // judge a recording, and exit with 1 if a scene is over budget
+  | report(file: cli.File, Report)  // judge a recording: exit with 1 if over budget, 3 if unsure
 
 data Record {
   out: cli.File,          // the recording to make, which mustn't exist yet
@@ -138,7 +138,12 @@ fn report(file: cli.File, options: Report) -> u8 {
     return report_error("the report is incomplete: {e.unquoted()}")
   }
 
-  if found.is_over_budget() { 1 } else { 0 }
+  if found.is_over_budget() { return 1 }
+  doubts = found.doubts()
+
+  // A log line would cut a long name short.
+  for doubt in doubts { io.print_error("touched: {text_report.describe(doubt)}") }
+  if doubts.is_empty() { 0 } else { 3 }
 }
 
 fn main() -> u8 {

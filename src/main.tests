@@ -179,7 +179,7 @@ test "pages that the kernel listed twice don't put a scene over the budget" {
     set_touched(4096)
     wait(2s)
     finish(recorder)
-    expect run_command("report run -b 4M").exit_code == 0
+    expect run_command("report run -b 4M --min-windows 1").exit_code == 0
     expect recorded() == "clear@0 read1000@12 read3000@30 clear@30 end@32"
   })
 }
@@ -612,7 +612,7 @@ test "report exits with 1 just when a scene is over the budget" {
     recorder = start_recording()
     wait(1.5s)
     finish(recorder)
-    expect run_command("report run --budget 1M").exit_code == 0
+    expect run_command("report run --budget 1M").exit_code == 3
     over = run_command("report run --budget 1048575 --json")
     expect over.exit_code == 1
     expect json.parse(over.stdout).at("scenes").item(0).at("verdict").text() == "over_budget"
@@ -684,6 +684,21 @@ test "a recording with no windows doesn't pass" {
   with_game(() => {
     expect report_on(recording_of([:end]), "--json")
       == not_judged("no-windows.json", ["undersampled: menu", "no scene was judged"])
+  })
+}
+
+test "an undersampled scene is named in full, and escaped as in the report" {
+  long_name = "cave".repeat(500)
+  (name, shown) = each(
+    ("dark cave", "dark cave"),
+    ("a\nb\u{1b}[31m\u{10fee8}", `a\x0ab\x1b[31m\x{e8}`),
+    (`{"a`, `\x7b"a`),
+    (long_name[..], long_name[..]),
+  )
+  with_game(() => {
+    outcome = report_on(recording_of(sweeps([4, 4, 4]) + visit(name, []) + [:end]))
+    expect outcome.stderr == "touched: undersampled: {shown}\n"
+    expect outcome.stdout.contains("\n== {shown}: undersampled ==\n")
   })
 }
 
@@ -816,6 +831,6 @@ test "whatever fails while recording, what reached the disk can be reported" {
     })
 
     scenarios.power_loss()
-    expect run_command("report run -b 1M").exit_code == 0
+    expect run_command("report run -b 1M").exit_code == 3  // It's too short to pass.
   })
 }

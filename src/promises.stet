@@ -51,11 +51,16 @@ pub spec fn was_judged(playtest: Playtest, min_windows: MinWindows) -> Bool {
   (first_scene, events) = (playtest.header.first_scene, playtest.events)
   longest_ms = playtest.header.windows_ms.max() else return false
   sampling = Sampling { longest_ms, min_windows }
-  history.is_complete(events) and every scene: Text {
-    if history.was_played(first_scene, events, scene) {
-      not is_short(valid_windows_in(first_scene, events, scene), sampling)
+  history.is_complete(events)
+    and (any scene: Text {
+      history.was_played(first_scene, events, scene)
+        and not is_short(valid_windows_in(first_scene, events, scene), sampling)
+    })
+    and every scene: Text {
+      if history.was_played(first_scene, events, scene) {
+        not is_short(valid_windows_in(first_scene, events, scene), sampling)
+      }
     }
-  }
 }
 
 pub spec fn has_right_verdict(

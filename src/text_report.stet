@@ -2,7 +2,7 @@
 import printf
 import system
 import unicode
-import ./findings { ColdRegion, Findings, Point, SceneFindings }
+import ./findings { ColdRegion, Doubt, Findings, Point, SceneFindings }
 import ./memory { Amount }
 import ./recording { Millis }
 
@@ -162,4 +162,12 @@ pub fn render(found: Findings, top: Int) -> Text {
   text += "\n{summary(found)}\n{cold_throughout(found, top)}"
   for scene in found.scenes { text += "\n{scene_section(scene, found, top)}" }
   text
+}
+
+pub fn describe(doubt: Doubt) -> Text {
+  match doubt {
+    :cut_short => "the recording was cut short"
+    :undersampled(scene) => "undersampled: {safe(scene)}"
+    :nothing_judged => "no scene was judged"
+  }
 }

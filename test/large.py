@@ -11,8 +11,11 @@ from pathlib import Path
 PROGRAM = os.environ["PROGRAM"]
 
 
-def report(path, *options):
-    return subprocess.check_output([PROGRAM, "report", path, "-b", "1G", *options], text=True)
+def report(path, *options, exit_code=0):
+    command = [PROGRAM, "report", path, "-b", "1G", *options]
+    done = subprocess.run(command, stdout=subprocess.PIPE, text=True)
+    assert done.returncode == exit_code, done.returncode
+    return done.stdout
 
 
 # Neighbours differ in their protection, so the kernel can't merge them.
@@ -49,6 +52,6 @@ with open("long", "w") as out:
         for length in lengths:
             add(sweep * 10_000 + length, type="reading", window_ms=length, memory=memory)
 
-found = json.loads(report("long", "--json"))
+found = json.loads(report("long", "--json", exit_code=3))  # It has no end.
 assert len(found["cold_files"]) == 750
 assert [scene["touched"] for scene in found["scenes"]] == [750 * 4096] * 30
