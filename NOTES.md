@@ -17,7 +17,7 @@
 5. A short scene is marked as undersampled, and is never passed as within budget.
 6. Memory that the game keeps using doesn't read as untouched.
 7. A playtest isn't lost: a recording is never overwritten, and one that was cut short can still be reported.
-8. `report` exits with 0 only if the recording is complete, and every scene is within budget.
+8. `report` exits with 0 only if the recording is complete, some scene is within budget, and every other scene is too, or is only undersampled and excused.
 
 ## Other rules
 - A scene change happens when its line arrives. Naming the current scene again is a change too, and visits to scenes of the same name are pooled.

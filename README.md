@@ -13,14 +13,16 @@ Mark `loading` before a transition, and the next scene once it has loaded, so th
 To mark scenes from a hotkey, run `mkfifo marks`, add `<> marks` to the command, and have the key run `echo forest > marks`.
 
 ## Reporting
-    touched report play.jsonl --budget 4.5G
+    touched report play.jsonl --budget 4.5G --allow-short loading
 
 | Exit code | Meaning |
 |-|-|
-| 0 | The recording is complete, and every scene is within the budget. |
+| 0 | The recording is complete, some scene is within the budget, and every other is too, or is only undersampled and excused. |
 | 1 | A scene is over the budget. |
 | 2 | There was an error. |
-| 3 | No scene is over, but the recording was cut short or is still being made, or a scene is undersampled. Standard error has a line for each reason. |
+| 3 | No scene is over, but the recording was cut short or is still being made, a scene is undersampled and isn't excused, or every scene is undersampled. Standard error has a line for each reason. |
+
+`--allow-short NAME` excuses the scene of exactly that name, and may be repeated. That scene is still shown as undersampled, and can still be over the budget. A name that wasn't played is no error.
 
 `--top N` sets how many regions each list shows, and `--json` prints them all, in bytes, as in [this example](src/golden/report.json).
 
@@ -66,7 +68,7 @@ Each clear also resets the game's soft-dirty bits, if the kernel has them. That 
 - A window counts once, toward the scene being played, unless a change was marked after its flags were cleared. Then it's in no scene's curves, verdict or cold regions.
 - Each touched amount, for a scene or a region, is one that a single valid window saw, and no valid window of that length saw more.
 - A scene is over budget exactly when one of its valid windows touched more than the budget.
-- `report` exits with 2 if it can't load the recording or print. Otherwise it exits with 1 if any valid window is over the budget. If none is, it exits with 0 when the recording is complete and no scene is undersampled, and with 3 in every other case.
+- `report` exits with 2 if it can't load the recording or print. Otherwise it exits with 1 if any valid window is over the budget. If none is, it exits with 0 when the recording is complete, some scene isn't undersampled, and each one that is has been excused. In every other case it exits with 3.
 - A scene is undersampled exactly when it has too few valid windows of the longest length. It's then never within budget, and has nothing cold.
 - Otherwise a region is cold exactly when every valid window had it loaded and untouched. The same goes for the whole recording.
 - A cold region is in its list once, with the least that any of those windows read as loaded.
@@ -81,7 +83,7 @@ Each clear also resets the game's soft-dirty bits, if the kernel has them. That 
 - **Following the game:** that it has one recorder, which goes on until its last thread ends.
 - **The recording file:** that it reads back, is never overwritten, and can be reported after a kill, a disk fault or a power cut.
 - **The report's other figures:** visits, times, loaded and unmeasured memory, the warnings about discarded windows, and the order of lists. All but the unmeasured memory are compared with a plain model on generated playtests.
-- **Printing** the figures. One whole report is compared as text, and one as JSON.
+- **Printing** the figures. Whole reports are compared, as text and as JSON. The reasons for exit 3 are compared with a model.
 - **The real kernel:** test/live.py checks the amounts, and that busy memory never reads as untouched. test/threads.py ends a game's threads in turn. test/large.py tries 60,000 mappings, and an hour's recording.
 
 Each reading in a recording is also checked as it's loaded: its regions have to add up to its total, and none may have more touched than loaded.

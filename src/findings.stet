@@ -191,16 +191,19 @@ pub fn Findings.is_over_budget(self) -> Bool {
 // A reason not to pass a recording, even if no scene is over the budget.
 pub type Doubt = cut_short | undersampled(scene: Text) | nothing_judged
 
-pub fn Findings.doubts(self) -> List<Doubt> {
+// The scenes that `excused` names may be undersampled.
+pub fn Findings.doubts(self, excused: [Text]) -> List<Doubt> {
   claim result.is_empty()
     == (@is_complete
       and (any scene in @scenes { not scene.is_undersampled })
-      and every scene in @scenes { not scene.is_undersampled })
+      and every scene in @scenes { not scene.is_undersampled or excused.has(scene.name) })
 
   var doubts = List<Doubt>()
   if not @is_complete { doubts.push(:cut_short) }
   for scene in @scenes {
-    if scene.is_undersampled { doubts.push(:undersampled(scene.name)) }
+    if scene.is_undersampled and not excused.has(scene.name) {
+      doubts.push(:undersampled(scene.name))
+    }
   }
 
   if @scenes.all(scene => scene.is_undersampled) { doubts.push(:nothing_judged) }

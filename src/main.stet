@@ -33,6 +33,7 @@ data Record {
 data Report {
   budget: Budget,               // the most memory that a scene may touch, such as 512M or 4.5G
   min_windows: MinWindows = 3,  // a scene with fewer of the longest windows is undersampled
+  allow_short: List<Text>,      // a scene that may be undersampled, once for each
   top: Top = 15,                // how many regions to show in each list
   json: Bool,                   // print JSON, which has every region
 }
@@ -61,7 +62,9 @@ Record is cli.Cli {
   out as "-o --out FILE", windows as "-w --window LENGTH", scene as "--scene NAME"
 }
 
-Report is cli.Cli { budget as "-b --budget SIZE" }
+Report is cli.Cli {
+  budget as "-b --budget SIZE", allow_short as "--allow-short NAME"
+}
 
 const default_windows_ms: Lengths = [100, 300, 1000, 3000, 10_000]
 
@@ -113,7 +116,7 @@ fn report(file: cli.File, options: Report) -> u8 {
       and result
         == if promises.exceeds(history.valid_windows(loaded.events), options.budget.bytes) {
           1
-        } else if promises.was_judged(loaded, options.min_windows) {
+        } else if promises.was_judged(loaded, options.min_windows, options.allow_short) {
           0
         } else {
           3
@@ -139,7 +142,7 @@ fn report(file: cli.File, options: Report) -> u8 {
   }
 
   if found.is_over_budget() { return 1 }
-  doubts = found.doubts()
+  doubts = found.doubts(options.allow_short)
 
   // A log line would cut a long name short.
   for doubt in doubts { io.print_error("touched: {text_report.describe(doubt)}") }

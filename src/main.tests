@@ -684,6 +684,41 @@ test "a recording with no windows doesn't pass" {
   with_game(() => {
     expect report_on(recording_of([:end]), "--json")
       == not_judged("no-windows.json", ["undersampled: menu", "no scene was judged"])
+    expect report_on(recording_of([:end]), "--json --allow-short menu")
+      == not_judged("no-windows.json", ["no scene was judged"])
+  })
+}
+
+test "short scenes can be excused, and so can one that wasn't played" {
+  with_game(() => {
+    events = sweeps([4, 40, 5]) + visit("loading", [9]) + visit("cave", [20, 21, 22])
+    played = recording_of(events + visit("credits", []) + [:end])
+    expect report_on(played, "--allow-short loading --allow-short credits --allow-short pause")
+      == CommandResult { exit_code: 0, stdout: expected_report("excused.txt") }
+  })
+}
+
+test "only the scene of exactly that name is excused" {
+  with_game(() => {
+    events = sweeps([4, 40, 5]) + visit("loading", [9]) + visit("loading2", [9]) + [:end]
+    expect report_on(recording_of(events), "--json --allow-short loading")
+      == not_judged("similar-name.json", ["undersampled: loading2"])
+  })
+}
+
+test "excused scenes don't pass by having enough windows between them" {
+  with_game(() => {
+    played = recording_of(sweeps([4, 4]) + visit("loading", [9, 9]) + [:end])
+    expect report_on(played, "--json --allow-short menu --allow-short loading")
+      == not_judged("all-short.json", ["no scene was judged"])
+  })
+}
+
+test "an excused scene can be over the budget, even in a recording that was cut short" {
+  with_game(() => {
+    played = recording_of(sweeps([4, 40, 5]) + visit("loading", [41]))
+    expect report_on(played, "--json --allow-short loading")
+      == CommandResult { exit_code: 1, stdout: expected_report("short-and-over.json") }
   })
 }
 
@@ -709,6 +744,7 @@ type Visits = List<(Place, WindowCount)> where it.size <= 4
 test "the exit code and the reasons for it match a model" (
   visits: Visits,
   over_in: Place?,
+  excused: List<Place>,
   is_complete: Bool,
 ) {
   var events = List<What>(), windows = Map.of_pairs([(Place.menu, 0)])
@@ -720,13 +756,14 @@ test "the exit code and the reasons for it match a model" (
   var reasons = List<Text>()
   if is_complete { events.push(:end) } else { reasons.push("the recording was cut short") }
   for place, count in windows {
-    if count < 3 { reasons.push("undersampled: {place.name}") }
+    if count < 3 and not excused.has(place) { reasons.push("undersampled: {place.name}") }
   }
 
   if windows.all((_, count) => count < 3) { reasons.push("no scene was judged") }
   is_over = windows.any((place, count) => over_in == place and count > 0)
   with_game(() => {
-    outcome = report_on(recording_of(events))
+    options = excused.map(place => "--allow-short {place.name}").join(" ")
+    outcome = report_on(recording_of(events), options)
     expect outcome.exit_code == if is_over { 1 } else if reasons.is_empty() { 0 } else { 3 }
     expect outcome.stderr == if is_over { "" } else { error_lines(reasons) }
   })

@@ -47,7 +47,7 @@ pub proof fn exceeds_in_a_scene(playtest: Playtest, count: Int, budget: Amount) 
 }
 
 // Whether enough was recorded for a pass, given that no window is over the budget.
-pub spec fn was_judged(playtest: Playtest, min_windows: MinWindows) -> Bool {
+pub spec fn was_judged(playtest: Playtest, min_windows: MinWindows, excused: [Text]) -> Bool {
   (first_scene, events) = (playtest.header.first_scene, playtest.events)
   longest_ms = playtest.header.windows_ms.max() else return false
   sampling = Sampling { longest_ms, min_windows }
@@ -57,7 +57,7 @@ pub spec fn was_judged(playtest: Playtest, min_windows: MinWindows) -> Bool {
         and not is_short(valid_windows_in(first_scene, events, scene), sampling)
     })
     and every scene: Text {
-      if history.was_played(first_scene, events, scene) {
+      if history.was_played(first_scene, events, scene) and not excused.has(scene) {
         not is_short(valid_windows_in(first_scene, events, scene), sampling)
       }
     }
