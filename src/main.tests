@@ -389,6 +389,33 @@ test "a scene is covered for as long as its windows, and never while its flags a
   })
 }
 
+type Stop = end_of_input | int | term | hup
+
+fn stop(recorder: HostProcess, how: Stop) {
+  match how {
+    :end_of_input => recorder.close_input()
+    :int => recorder.signal(:int)
+    :term => recorder.signal(:term)
+    :hup => recorder.signal(:hup)
+  }
+}
+
+test "a file that's first used just before the stop is cold, with a warning" {
+  with_game(() => {
+    recorder = start_command("record 7 -o run -w 1s")
+    wait(3.4s)
+    set_touched(1024, movie_kib: 2048)
+    wait(300ms)
+    stop(recorder, each(Stop.all))
+    expect recorder.wait_for_exit(1s) == 0
+    outcome = run_command("report run -b 1M")
+    expect outcome.exit_code == 0
+    expect outcome.stdout.contains("2.0 MiB  /movie  but touched in a discarded window\n")
+    expect outcome.stdout.contains("/movie (cold, but touched in a discarded window)\n")
+    expect outcome.stdout.contains("Valid windows cover 3.0s, with 1 discarded.")
+  })
+}
+
 test "a signal finishes the recording, which then survives a power cut" {
   with_game(() => {
     recorder = start_recording()

@@ -1,0 +1,50 @@
+#!/usr/bin/env python3
+# Uses a file just before a recording is stopped, on the real kernel. This script is the game.
+import json
+import mmap
+import os
+import signal
+import subprocess
+import time
+from pathlib import Path
+
+PROGRAM = os.environ["PROGRAM"]
+MIB = 1 << 20
+
+
+def load_file(name, size):
+    with open(name, "w+b", buffering=0) as file:
+        file.write(bytes(size))
+        os.fsync(file)
+        return mmap.mmap(file.fileno(), size, mmap.MAP_SHARED | mmap.MAP_POPULATE, mmap.PROT_READ)
+
+
+def warnings(cold):
+    paks = [region for region in cold if region["name"].endswith(".pak")]
+    return {os.path.basename(pak["name"]): pak["touched_in_discarded"] for pak in paks}
+
+
+boss, movies = load_file("boss.pak", 24 * MIB), load_file("movies.pak", 32 * MIB)
+for stop in ["EOF", "SIGINT", "SIGTERM", "SIGHUP"]:
+    out = Path(f"{stop}.jsonl")
+    command = [PROGRAM, "record", str(os.getpid()), "-o", out, "-w", "1s"]
+    recorder = subprocess.Popen(command, stdin=subprocess.PIPE)
+    deadline = time.monotonic() + 30
+    while not out.exists() or out.read_text().count('"clear"') < 4:
+        assert time.monotonic() < deadline, "the recorder made no progress"
+        time.sleep(0.01)
+
+    time.sleep(0.4)  # This is well clear of both ends of the fourth window.
+    assert not any(boss[:: mmap.PAGESIZE])
+    if stop == "EOF":
+        recorder.stdin.close()
+    else:
+        recorder.send_signal(signal.Signals[stop])
+    assert recorder.wait(30) == 0
+
+    found = json.loads(subprocess.check_output([PROGRAM, "report", out, "-b", "20M", "--json"]))
+    [scene] = found["scenes"]
+    assert scene["verdict"] == "within_budget"
+    for cold in [found["cold_files"], scene["cold"]]:
+        assert warnings(cold) == {"boss.pak": True, "movies.pak": False}, (stop, warnings(cold))
+    assert (scene["curve"][0]["windows"], scene["discarded_windows"]) == (3, 1)
