@@ -416,6 +416,31 @@ test "a file that's first used just before the stop is cold, with a warning" {
   })
 }
 
+// The second sweep's flags are cleared from 50ms to 65ms, and read at 75ms and 95ms. Each reading
+// is written 5ms later. The end of input lets a clear or a reading finish, and a signal doesn't.
+test "a touch before a stop at any moment gives a warning if a window is open, and nothing more" {
+  run_as_written()  // Shorter tests try the same input damaged.
+  with_game(() => {
+    (stop_ms, how) = (each(50..100), each(Stop.all))
+    is_open = if how is :end_of_input { stop_ms < 95 } else { stop_ms >= 65 }
+    recorder = record_for(stop_ms)
+    set_touched(4096, movie_kib: 2048)
+    stop(recorder, how)
+    expect recorder.wait_for_exit(1s) == 0
+
+    outcome = run_command("report run -b 1M --min-windows 1 --json")
+    found = json.parse(outcome.stdout)
+    scene = found.at("scenes").item(0)
+    for cold in [found.at("cold_files"), scene.at("cold")] {
+      expect cold.json()
+        == "[\{\"name\":\"/movie\",\"loaded\":{2 * mib},\"touched_in_discarded\":{is_open}}]"
+    }
+
+    expect scene.at("discarded_windows").int() == if is_open { 1 } else { 0 }
+    expect outcome.exit_code == 0 and scene.at("touched").int() == mib
+  })
+}
+
 test "a signal finishes the recording, which then survives a power cut" {
   with_game(() => {
     recorder = start_recording()
