@@ -1,6 +1,6 @@
 // Compares the findings with a model that works straight from the spec's words, on the whole list
 // of events.
-import ./recording { Event, Header, Mark, Reading, What }
+import ./recording { Event, Header, LastReading, Mark, Reading, What }
 import ./samples { window }
 
 type Place = menu | cave
@@ -52,13 +52,18 @@ data Window { scene: Text, from: Int, to: Int, is_valid: Bool, reading: Reading 
 fn windows_of(events: [What]) -> List<Window> {
   var windows = List<Window>()
   for at, event in events {
-    :reading(reading) = event else continue
+    reading = match event {
+      :reading(whole) => whole
+      :last_reading(last) => Reading { window_ms: 0, memory: last.memory }
+      else => continue
+    }
+
     cleared = events[..at].find_last_where(e => e is :clear) else panic("a sweep has a clear")
     windows.push(Window {
       scene: scene_after(events[..cleared]),
       from: time_of(cleared),
       to: time_of(at),
-      is_valid: not events[cleared..at].any(e => e is :mark(_)),
+      is_valid: event is :reading(_) and not events[cleared..at].any(e => e is :mark(_)),
       reading,
     })
   }
@@ -143,8 +148,17 @@ fn check_cold_list(cold: [ColdRegion], windows: [Window]) {
   }
 }
 
-test "the findings match the model" (sweeps: List<List<Step>>, limit: u8) {
-  events = events_of(sweeps)
+test "the findings match the model" (
+  sweeps: List<List<Step>>,
+  at_stop: (State, State)?,
+  limit: u8,
+) {
+  var events = events_of(sweeps)
+  if at_stop is some((idle, heap)) and not sweeps.is_empty() {
+    seen = window(0, [usage("/idle", idle), usage("[heap]", heap)]).memory
+    events.push(:last_reading(LastReading { memory: seen }))
+  }
+
   var playtest =
     Playtest.new(Header { program: "game", pid: 7, windows_ms: [100, 1000], first_scene: "menu" })
   for at, what in events { playtest.add(Event { at_ms: time_of(at), what }) }

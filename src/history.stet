@@ -1,5 +1,5 @@
 // What a recording's events mean, in the spec's words. Only claims use this.
-import ./recording { Reading, What }
+import ./recording { LastReading, Reading, What }
 
 pub spec fn scene_after(first_scene: Text, events: [What]) -> Text {
   last = events.last() else return first_scene
@@ -18,7 +18,7 @@ pub spec fn has_mark_since_clear(events: [What]) -> Bool {
   match last {
     :mark(_) => true
     :clear => false
-    :reading(_) | :end => has_mark_since_clear(events[..events.size - 1])
+    :reading(_) | :last_reading(_) | :end => has_mark_since_clear(events[..events.size - 1])
   }
 }
 
@@ -41,5 +41,19 @@ pub spec fn valid_windows_in(first_scene: Text, events: [What], scene: Text) -> 
     valid_windows_in(first_scene, earlier, scene) + [window]
   } else {
     valid_windows_in(first_scene, earlier, scene)
+  }
+}
+
+// The reading that's taken on stopping changes no scene's valid windows, so it changes none of the
+// amounts, verdicts and cold lists, which `findings.judge` takes from those alone.
+pub proof fn last_reading_counts_for_nothing(first_scene: Text, events: [What], last: LastReading) {
+  spec with_it = events + [:last_reading(last)] + [:end]
+  spec without_it = events + [:end]
+  claim identical(valid_windows(with_it), valid_windows(without_it))
+  claim every scene: Text {
+    identical(
+      valid_windows_in(first_scene, with_it, scene),
+      valid_windows_in(first_scene, without_it, scene),
+    )
   }
 }

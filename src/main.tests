@@ -90,6 +90,7 @@ fn recorded() -> Text {
         :mark(mark) => "<{mark.scene}>"
         :clear => "clear"
         :reading(reading) => "read{reading.window_ms}"
+        :last_reading(_) => "last"
         :end => "end"
       }
 

@@ -1,6 +1,6 @@
 // Sorts a recording's windows into its scenes. Visits to a scene of the same name are pooled.
 import ./history
-import ./memory { Amount }
+import ./memory { Amount, Snapshot }
 import ./recording { Damaged, Event, Header, Millis, Reading, What }
 import ./tally { Tally }
 import ./timeline { Span, Timeline }
@@ -13,7 +13,7 @@ pub type Scene {
   // the longest that a window of each length really took
   pub readonly lasted_ms: Map<Millis, Millis> = Map(),
   pub readonly unmeasured: Amount = 0,
-  pub readonly discarded: Size = 0,  // windows that began here and crossed a scene change
+  pub readonly discarded: Size = 0,  // windows that began here and were cut by a mark or the stop
   pub readonly touched_in_discarded: Set<Text> = Set(),
 }
   claim every window in @tally.windows { window.memory.unmeasured <= @unmeasured }
@@ -82,11 +82,11 @@ fn Scene.keep(edit self, window: Reading, span: Span, newly_watched_ms: Millis) 
   @unmeasured = max(@unmeasured, window.memory.unmeasured)
 }
 
-// A discarded window counts toward no figure. But a file that's only used as scenes change would be
-// called cold, so the report has to be able to warn of that.
-fn Scene.discard(edit self, window: Reading) {
+// A discarded window counts toward no figure. But a file that's only used as scenes change, or just
+// before the stop, would be called cold, so the report has to be able to warn of that.
+fn Scene.discard(edit self, seen: Snapshot) {
   @discarded += 1
-  for region, usage in window.memory.regions {
+  for region, usage in seen.regions {
     if usage.touched > 0 { @touched_in_discarded.add(region) }
   }
 }
@@ -121,6 +121,7 @@ pub fn Playtest.add(edit self, event: Event) {
   claim fails
     == (old @has_ended
       or event.at_ms < old @timeline.now
+      or (event.what is :last_reading(_) and not (old @timeline).was_cleared())
       or (event.what is :reading(window)
         and not (@header.windows_ms.has(window.window_ms) and (old @timeline).was_cleared())))
   claim if succeeds {
@@ -133,7 +134,7 @@ pub fn Playtest.add(edit self, event: Event) {
     match event.what {
       :mark(mark) => @timeline.has_changed_since_clear() and @timeline.scene == mark.scene
       :clear => not @timeline.has_changed_since_clear() and @timeline.scene == old @timeline.scene
-      :reading(_) | :end => @timeline.scene == old @timeline.scene
+      :reading(_) | :last_reading(_) | :end => @timeline.scene == old @timeline.scene
         and @timeline.has_changed_since_clear() == (old @timeline).has_changed_since_clear()
     }
   }
@@ -168,9 +169,10 @@ pub fn Playtest.add(edit self, event: Event) {
         @scenes[span.scene].keep(window, span, newly_watched_ms)
         @whole.add(window)
       } else {
-        @scenes[span.scene].discard(window)
+        @scenes[span.scene].discard(window.memory)
       }
     }
+    :last_reading(last) => @scenes[@timeline.scene_at_clear()].discard(last.memory)
     :end => @has_ended = true
   }
 

@@ -1,4 +1,4 @@
-import ./recording { Mark, What }
+import ./recording { LastReading, Mark, What }
 import ./samples { window }
 
 fn play(events: [(Millis, What)]) -> Playtest {
@@ -54,5 +54,6 @@ test "a scene's unmeasured memory is the most that one of its valid windows had"
 
 test "events that no recorder writes are refused" {
   expect play([(0, :clear), (5, heap(5, 0))]) fails Damaged { .. }
+  expect play([(0, :last_reading(LastReading { memory: Snapshot.new() }))]) fails Damaged { .. }
   expect play([(0, :end), (5, :clear)]) fails Damaged { .. }
 }

@@ -15,13 +15,15 @@ pub data Header { program: Text, pid: Int, windows_ms: Lengths, first_scene: Tex
 pub data Event { at_ms: Millis, what: What }
 
 pub type What =
-  | mark(Mark)        // the tester marked a scene change
-  | clear             // the flags are about to be cleared
-  | reading(Reading)  // the flags have been read, which ends a window
+  | mark(Mark)                 // the tester marked a scene change
+  | clear                      // the flags are about to be cleared
+  | reading(Reading)           // the flags have been read, which ends a window
+  | last_reading(LastReading)  // the window that was open at the stop, which is never valid
   | end
 
 pub data Mark { scene: Text }
 pub data Reading { window_ms: Millis, memory: Snapshot }
+pub data LastReading { memory: Snapshot }
 
 pub Header is Json { is_saved = true }
 pub Event is Json { is_saved = true }

@@ -66,6 +66,13 @@ pub fn Timeline.clear(edit self) {
   @marks_at_clear = proof_only(@marks)
 }
 
+fn Timeline.open_sweep(self) -> Sweep {
+  @sweep else fail Damaged { reason: "the flags were read before they were cleared" }
+}
+
+// Returns the scene in which the open window began.
+pub fn Timeline.scene_at_clear(self) -> Text { @open_sweep().scene }
+
 // Returns the window that ends now.
 pub fn Timeline.read(edit self) -> Span {
   claim fails == not @was_cleared()
@@ -74,7 +81,7 @@ pub fn Timeline.read(edit self) -> Span {
     result.scene == @scene and @valid_spans == old @valid_spans + [(result.from, result.to)]
   }
 
-  sweep = @sweep else fail Damaged { reason: "the flags were read before they were cleared" }
+  sweep = @open_sweep()
   span = Span { scene: sweep.scene, from: sweep.from, to: @now, is_valid: not sweep.is_crossed }
   if span.is_valid {
     @valid_spans = proof_only(@valid_spans + [(span.from, span.to)])
