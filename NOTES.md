@@ -4,7 +4,6 @@
 - **Is the budget about touched memory or loaded memory?** It's taken to be about touched memory: a scene is over if any one of its valid windows is. Loaded memory is shown beside it.
 - **Can a region be cold if some valid window didn't have it loaded?** It's taken that it can't, since that window didn't show it untouched. So a file that only one level loads can be cold in that level, but not throughout.
 - **How short is a short scene?** One with fewer than three valid windows of the longest length, which is about 30 seconds by default. `--min-windows` changes that.
-- **Should the window that's open at the end be read?** It's dropped, so a file that's first used in the last 7 seconds can be called cold with no warning. A last reading could give the warning, as a discarded window does.
 - **Should a scene be warned of touches in the window that led into it?** It isn't, so a file that's only used in its first moment is cold there. The warning would also fall on all that the last scene was using.
 - **Is it enough to count pages by mapping?** That's all the kernel's list gives. It's why pages can count twice or be missed, as README.md lists, which are exceptions to rule 6 and can tip a verdict. Knowing each page would take root and the kernel's idle page tracking, and still miss freed pages.
 - **Should a recording have checksums?** It has none. If a mark's line is lost, the window that it cut counts as valid, and one stray zero ends the recording there.
@@ -18,11 +17,14 @@
 6. Memory that the game keeps using doesn't read as untouched.
 7. A playtest isn't lost: a recording is never overwritten, and one that was cut short can still be reported.
 8. `report` exits with 0 only if the recording is complete, some scene is within budget, and every other scene is too, or is only undersampled and excused.
+9. The reading taken on stopping can warn me, but never changes a touched amount, a verdict or what's called cold.
 
 ## Other rules
 - A scene change happens when its line arrives. Naming the current scene again is a change too, and visits to scenes of the same name are pooled.
 - An empty line marks a scene called `scene N`, where it's the Nth mark, or the next number that no earlier scene has. The first scene is `start` unless `--scene` names it.
-- The windows of a sweep share one clear. A mark begins a new sweep at once, and the window that's open when the recording ends is dropped.
+- The windows of a sweep share one clear. A mark begins a new sweep at once.
+- A window is open from the end of its sweep's clear until it has been read. The end of input lets a clear or a reading finish. A signal abandons a clear, which leaves no window to read, or a reading, which is then taken again as the last one.
+- Play ends at the stop, so the time that the last reading takes isn't counted as played. A further Ctrl-C during it is ignored.
 - If the game's mappings change as they're listed, so that two of them overlap, the window is read again until they don't, or a mark comes.
 - An undersampled scene is still over budget if one of its windows is. Its valid windows count toward what's cold throughout.
 - A region is all the mappings of one path or kernel name, such as `[heap]`. An unnamed mapping is known by its start address, so it's a new region if that moves.

@@ -8,6 +8,8 @@ Build it with `stet release -o out/touched`. It needs `dd` on the PATH, and has 
 
 At each scene change, enter the new scene's name. Ctrl-D, Ctrl-C or the game's exit ends the recording. The windows are 100ms, 300ms, 1s, 3s and 10s, unless you give your own, as in `-w 1s -w 30s`.
 
+When you stop it, by the end of input, SIGINT, SIGTERM or SIGHUP, the window that's open is read once more. That's a discarded window of the scene in which it began, so it can warn that a cold region was touched, and counts toward no curve, verdict, coverage or cold list.
+
 Mark `loading` before a transition, and the next scene once it has loaded, so that loading counts toward neither scene. Start after the game has loaded, and stop before it quits, since a file is only cold throughout if it was loaded throughout.
 
 To mark scenes from a hotkey, run `mkfifo marks`, add `<> marks` to the command, and have the key run `echo forest > marks`.
@@ -52,6 +54,7 @@ Each scene then has its curve, and a row for each region. An amount is the most 
 ## What it can't see
 - **A whole scene may touch more than its fullest window.** If a curve is still rising at its end, record again with a longer window.
 - **Cold means that no valid window saw a touch.** A touch can be missed while the flags are being read for the last time and cleared again, and nothing is measured after a scene's last valid window. The report says how much of each scene is covered, without those times, and warns if a discarded window saw a cold region touched. That warning is given for the whole recording and the scene that was left, and not for the one that was entered.
+- **The last reading can't always be had,** and a file that's first used in the last window is then cold with no warning. That's so if the game has ended, or if its list of mappings can't be read, takes over 5 seconds, or overlaps 50 times running. The recording still ends, and is complete. `record` says what happened, but the report doesn't.
 - **Only mapped files have names.** A file that the game reads into a buffer counts as that buffer. Other processes aren't measured.
 - **Memory that's freed before a reading is missed.** So a streamed file can be called cold, if the game drops each part after using it, and leaves another part loaded.
 - **A region is only cold as a whole,** and the kernel joins neighbouring unnamed mappings. So an unused allocation beside a busy one shows only as a row with much more loaded than touched.
@@ -66,6 +69,7 @@ Each clear also resets the game's soft-dirty bits, if the kernel has them. That 
 **The report's figures,** for any events that a recorder could write. src/history.stet says what the events mean, and src/promises.stet what the report has to say.
 - A report is made from every event that's read from the recording, in order. Play begins in the header's first scene, and just the scenes that were played are reported.
 - A window counts once, toward the scene being played, unless a change was marked after its flags were cleared. Then it's in no scene's curves, verdict or cold regions.
+- The reading taken on stopping is never a valid window, so it changes none of the figures below.
 - Each touched amount, for a scene or a region, is one that a single valid window saw, and no valid window of that length saw more.
 - A scene is over budget exactly when one of its valid windows touched more than the budget.
 - `report` exits with 2 if it can't load the recording or print. Otherwise it exits with 1 if any valid window is over the budget. If none is, it exits with 0 when the recording is complete, some scene isn't undersampled, and each one that is has been excused. In every other case it exits with 3.
@@ -75,15 +79,15 @@ Each clear also resets the game's soft-dirty bits, if the kernel has them. That 
 
 **Adding up a reading.** Once the kernel's list of mappings has been parsed and accepted, each measured mapping counts once, in the total and in its own region. A region only reads as untouched if each of its measured mappings did.
 
-**The recorder's order.** A clear is written before it begins, and the flags are only read once it has succeeded. A window holds the latest reading. It's only written after the tester's input has been read again, and the marks from that have been written, once each and in order.
+**The recorder's order.** A clear is written before it begins, and the flags are only read once it has succeeded. Until the stop, a window holds the latest reading, and is only written after the tester's input has been read again, and the marks from that have been written, once each and in order. The reading taken on stopping isn't written as an ordinary window, and no error in taking it keeps the recording from getting its end.
 
 ## What's only tested
-- **Timing:** that a mark which has arrived is seen by that read, that a signal drops the open window, and that each window is read, and has its length. A simulated machine tries a mark, a signal and the game's exit at each millisecond of two sweeps, and generated scene changes among slow clears and stalled reads.
+- **Timing:** that a mark which has arrived is seen by that read, that no valid window follows a signal, that the open window is read once more or given up promptly, and that each window is read, and has its length. A simulated machine tries a mark, a signal and the game's exit at each millisecond of two sweeps, a touch and a stop at each millisecond of one, and generated scene changes among slow clears and stalled reads.
 - **Parsing:** the command line and its defaults, marks, and the kernel's text, including which mappings can be measured and which regions are files. Generated tests check that an unnamed scene is always new, and that no page counts twice when mappings split and merge as they're listed.
 - **Following the game:** that it has one recorder, which goes on until its last thread ends.
 - **The recording file:** that it reads back, is never overwritten, and can be reported after a kill, a disk fault or a power cut.
 - **The report's other figures:** visits, times, loaded and unmeasured memory, the warnings about discarded windows, and the order of lists. All but the unmeasured memory are compared with a plain model on generated playtests.
 - **Printing** the figures. Whole reports are compared, as text and as JSON. The reasons for exit 3 are compared with a model.
-- **The real kernel:** test/live.py checks the amounts, and that busy memory never reads as untouched. test/threads.py ends a game's threads in turn. test/large.py tries 60,000 mappings, and an hour's recording.
+- **The real kernel:** test/live.py checks the amounts, and that busy memory never reads as untouched. test/threads.py ends a game's threads in turn. test/stop.py uses a file just before each kind of stop. test/large.py tries 60,000 mappings, and an hour's recording.
 
 Each reading in a recording is also checked as it's loaded: its regions have to add up to its total, and none may have more touched than loaded.

@@ -111,7 +111,7 @@ test "the flags are cleared once for each sweep, and read at each length" {
     recorder = start_recording()
     wait(4.5s)
     finish(recorder)
-    expect recorded() == "clear@0 read1000@10 read3000@30 clear@30 read1000@40 end@45"
+    expect recorded() == "clear@0 read1000@10 read3000@30 clear@30 read1000@40 last@45 end@45"
     expect json.decode<Header>((read_file("run") else "").lines()[0])
       == Header { program: "my (game) 2", pid: 7, windows_ms: [1000, 3000], first_scene: "start" }
     expect Exec.calls[1] == ["dd", "bs=1", "status=none", "of=/proc/7/clear_refs"]
@@ -144,7 +144,7 @@ test "a window's length counts from the end of a slow clear, which is written be
     set_clear_time(700ms)
     wait(3.5s)
     finish(recorder)
-    expect recorded() == "clear@0 read1000@10 read3000@30 clear@30 read1000@47 end@50"
+    expect recorded() == "clear@0 read1000@10 read3000@30 clear@30 read1000@47 last@50 end@50"
   })
 }
 
@@ -158,7 +158,7 @@ test "the time that a slow clear takes isn't said to be covered" {
     wait(1s)
     finish(recorder)
     expect recorded()
-      == "clear@0 read1000@10 read3000@30 clear@30 read1000@60 read3000@80 clear@80 end@85"
+      == "clear@0 read1000@10 read3000@30 clear@30 read1000@60 read3000@80 clear@80 last@85 end@85"
     expect run_command("report run -b 1M").stdout.contains("Valid windows cover 6.0s")
   })
 }
@@ -181,7 +181,7 @@ test "pages that the kernel listed twice don't put a scene over the budget" {
     wait(2s)
     finish(recorder)
     expect run_command("report run -b 4M --min-windows 1").exit_code == 0
-    expect recorded() == "clear@0 read1000@12 read3000@30 clear@30 end@32"
+    expect recorded() == "clear@0 read1000@12 read3000@30 clear@30 last@32 end@32"
   })
 }
 
@@ -212,7 +212,7 @@ test "a mark is written before the window that it cuts, and a new sweep begins" 
     finish(recorder)
     expect recorded()
       == "clear@0 read1000@10 <dark cave>@15 <scene 2>@15 read3000@15 clear@15 read1000@25 "
-        + "<credits>@27 end@27"
+        + "<credits>@27 last@27 end@27"
   })
 }
 
@@ -230,7 +230,7 @@ test "a mark that comes while the flags are being read is written first" {
 
     // The fake disk decides just when the stalled read goes on, so this leaves out the times.
     expect recorded().words().map(event => event.cut('@').0).join(" ")
-      == "clear <cave> read1000 clear end"
+      == "clear <cave> read1000 clear last end"
   })
 }
 
@@ -280,7 +280,7 @@ test "an unfinished line doesn't hold up the windows" {
     wait(2.6s)
     recorder.type_text("ve")
     finish(recorder)
-    expect recorded() == "clear@0 read1000@10 read3000@30 clear@30 <cave>@35 end@35"
+    expect recorded() == "clear@0 read1000@10 read3000@30 clear@30 <cave>@35 last@35 end@35"
   })
 }
 
@@ -419,11 +419,12 @@ test "a file that's first used just before the stop is cold, with a warning" {
 
 // The second sweep's flags are cleared from 50ms to 65ms, and read at 75ms and 95ms. Each reading
 // is written 5ms later. The end of input lets a clear or a reading finish, and a signal doesn't.
+// A stop in the very millisecond that a wait ends is still seen by that wait.
 test "a touch before a stop at any moment gives a warning if a window is open, and nothing more" {
   run_as_written()  // Shorter tests try the same input damaged.
   with_game(() => {
     (stop_ms, how) = (each(50..100), each(Stop.all))
-    is_open = if how is :end_of_input { stop_ms < 95 } else { stop_ms >= 65 }
+    is_open = if how is :end_of_input { 50 < stop_ms <= 95 } else { stop_ms > 65 }
     recorder = record_for(stop_ms)
     set_touched(4096, movie_kib: 2048)
     stop(recorder, how)
@@ -442,6 +443,64 @@ test "a touch before a stop at any moment gives a warning if a window is open, a
   })
 }
 
+test "the last window belongs to the scene in which it began" {
+  with_game(() => {
+    recorder = start_command("record 7 -o run -w 1s")
+    wait(3.5s)
+    set_touched(1024, movie_kib: 2048)
+    recorder.type_text("credits")  // The end of the input finishes this mark.
+    finish(recorder)
+    found = json.parse(run_command("report run -b 1M --json").stdout)
+    expect found.at("scenes").items().map(scene => scene.at("discarded_windows").int()) == [1, 0]
+    expect found.at("scenes").item(0).at("cold").item(0).at("touched_in_discarded").bool()
+  })
+}
+
+type Obstacle = ended(GameEnd) | unreadable | malformed | overlapping | stalled
+
+test "if the last reading can't be had, the recording still ends promptly and is complete" (
+  obstacle: Obstacle,
+  how: Stop,
+) {
+  with_game(() => {
+    recorder = start_recording()
+    wait(1.5s)
+    match obstacle {
+      :ended(way) => end_game(way)
+      :unreadable => remove_file("/proc/7/smaps")
+      :malformed => set_touched(4097)
+      :overlapping => set_overlapping()
+      :stalled => scenarios.set_disk_fault(:stalled("/proc/7/smaps"))
+    }
+
+    stop(recorder, how)
+    expect recorder.wait_for_exit(if obstacle is :stalled { 6s } else { 1s }) == 0
+    expect recorder.stderr().contains("couldn't read the last window")
+    expect recorded() == "clear@0 read1000@10 end@15"
+  })
+}
+
+test "a last reading that overlaps or is slow is still taken, despite another stop, and isn't play" {
+  with_game(() => {
+    recorder = start_recording()
+    wait(1.5s)
+    if each(true, false) {
+      set_overlapping()
+    } else {
+      scenarios.set_disk_fault(:stalled("/proc/7/smaps"))
+    }
+
+    stop(recorder, each(Stop.all))
+    wait(210ms)  // A second Ctrl-C that came sooner would be taken for the first.
+    stop(recorder, each(:int, :term, :hup))
+    wait(10ms)
+    scenarios.set_disk_fault(:ok)
+    set_touched(1024)
+    expect recorder.wait_for_exit(1s) == 0
+    expect recorded() == "clear@0 read1000@10 last@15 end@15"
+  })
+}
+
 test "a signal finishes the recording, which then survives a power cut" {
   with_game(() => {
     recorder = start_recording()
@@ -449,12 +508,12 @@ test "a signal finishes the recording, which then survives a power cut" {
     recorder.signal(each(:int, :term, :hup))
     expect recorder.wait_for_exit(1s) == 0
     scenarios.power_loss()
-    expect recorded() == "clear@0 read1000@10 end@15"
+    expect recorded() == "clear@0 read1000@10 last@15 end@15"
   })
 }
 
 // After a signal the recorder can't see marks any more, so it can't vouch for the open window.
-test "a signal at any moment ends the recording, and no window is written after it" {
+test "a signal at any moment ends the recording, and no valid window is written after it" {
   run_as_written()  // Shorter tests try the same input damaged.
   with_game(() => {
     signal_ms = each(0..two_sweeps_ms)

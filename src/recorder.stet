@@ -1,18 +1,21 @@
 // Measures a game in sweeps. A sweep clears the flags once, and reads them back as each window's
 // length is reached, so its windows all begin together and each includes the shorter ones.
+import cores
+import sockets
 import tasks
 import ./game { Game }
 import ./marks { Marks }
-import ./recording { Event, Header, Lengths, Mark, Millis, Reading, What, Writer }
+import ./memory { Snapshot }
+import ./recording { Event, Header, LastReading, Lengths, Mark, Millis, Reading, What, Writer }
 import ./smaps
 
 pub type Ending = stopped | game_ended
 
-type Recorder { writer: Writer, marks: Marks, began: MonotonicTime }
+type Recorder { writer: Writer, marks: Marks, began: MonotonicTime, has_open_window: Bool = false }
 
-fn Recorder.note(self, take what: What) {
-  @writer.add(Event { at_ms: (Clock.monotonic() - @began).ms(), what })
-}
+fn Recorder.elapsed_ms(self) -> Millis { (Clock.monotonic() - @began).ms() }
+
+fn Recorder.note(self, take what: What) { @writer.add(Event { at_ms: @elapsed_ms(), what }) }
 
 // Waits up to `limit` for the tester, and returns whether the scene changed.
 fn Recorder.note_marks(edit self, limit: Duration) -> Bool {
@@ -53,7 +56,7 @@ fn Recorder.wait_until(edit self, deadline: MonotonicTime) -> Bool {
 
 // Returns why the recording is over, if it is. A scene change ends the sweep early, so that the new
 // scene is measured from its start.
-fn Recorder.sweep(edit self, game: Game, windows_ms: [Millis]) -> Ending? {
+fn Recorder.sweep(edit self, game: Game, windows_ms: Lengths) -> Ending? {
   // A clear is written before it begins, so a mark that comes during it spoils its windows.
   claim before Game.clear_flags(_) {
     last Writer.add(_, event) returned _ and event.what is :clear
@@ -80,11 +83,16 @@ fn Recorder.sweep(edit self, game: Game, windows_ms: [Millis]) -> Ending? {
     }
   }
 
+  claim if @has_open_window { last Game.clear_flags returned true }
+
+  @has_open_window = false
   @note(:clear)
   if not game.clear_flags() { return :game_ended }
+  @has_open_window = true
   cleared = Clock.monotonic()
   var windows_read = 0
-  while windows_ms.get(windows_read) is some(window_ms) {
+  while @has_open_window {
+    window_ms = windows_ms[windows_read]
     changed_before = @wait_until(cleared + Duration.from_ms(window_ms))
     if @should_stop() { return :stopped }
     memory = game.read_flags() catch smaps.Overlapping(_) {
@@ -98,19 +106,66 @@ fn Recorder.sweep(edit self, game: Game, windows_ms: [Millis]) -> Ending? {
     changed_during = @note_marks(marks.delay)
     if tasks.is_canceled() { return :stopped }
     @note(:reading(Reading { window_ms, memory }))
-    if changed_before or changed_during { break }
     windows_read += 1
+    @has_open_window = windows_read < windows_ms.size and not (changed_before or changed_during)
   }
 
   if @should_stop() { :stopped } else { none }
+}
+
+// The tester is waiting for the last reading, so it isn't tried for ever.
+const last_reading_limit = 5s
+const last_reading_tries = 50
+
+// Returns none if the game has ended, or its list keeps overlapping.
+fn read_without_overlap(game: Game) -> Snapshot? {
+  for _ in 0..last_reading_tries {
+    return game.read_flags() catch smaps.Overlapping(_) {
+      _ = tasks.sleep(5ms)
+      continue
+    }
+  }
+
+  none
+}
+
+// Returns none if the reading can't be had, for whatever reason. It works after a signal too.
+fn read_once_more(game: Game) -> Snapshot? {
+  tasks.uncanceled(last_reading_limit, () => {
+    cores.without_blocking(() => read_without_overlap(game))  // Otherwise a read ignores the limit.
+  }) catch _ {
+    none
+  }
+}
+
+fn Recorder.finish(self, game: Game, ending: Ending) {
+  // What's read now can't become a valid window, and the recording is complete even without it.
+  claim before Writer.add(_, event) { event.what is :last_reading(_) | :end }
+  claim if fails { Writer.add failed _ or Writer.sync failed _ }
+  claim if succeeds { last Writer.add(_, event) returned _ and event.what is :end }
+
+  at_ms = @elapsed_ms()  // The time that this takes isn't play.
+  if ending is :stopped and @has_open_window {
+    if read_once_more(game) is some(seen) {
+      @writer.add(Event { at_ms, what: :last_reading(LastReading { memory: seen }) })
+    } else {
+      Log.line("couldn't read the last window, so a touch in it gives no warning")
+    }
+  }
+
+  @writer.add(Event { at_ms, what: :end })
+  tasks.uncanceled(forever, () => @writer.sync())
 }
 
 // Records until standard input ends, the game does, or the task is canceled.
 pub fn record(game: Game, path: Path, windows_ms: Lengths, first_scene: Str) -> Ending {
   // Nothing else measures the game or takes a mark, so the claims above cover a whole recording.
   claim never uses Game.clear_flags except [Recorder.sweep]
-  claim never uses Game.read_flags except [Recorder.sweep]
+  claim never uses Game.read_flags except [Recorder.sweep, Recorder.finish]
   claim never uses Stdin except [Recorder.note_marks]
+
+  // The last reading needs a clear too, or it would show touches from before its window.
+  claim before Game.read_flags(_) { last Game.clear_flags returned true }
 
   header = Header { program: game.program, pid: game.pid, windows_ms, first_scene }
   var recorder = Recorder {
@@ -126,8 +181,8 @@ pub fn record(game: Game, path: Path, windows_ms: Lengths, first_scene: Str) -> 
       some(Ending.stopped)  // Ctrl-C interrupted a call.
     } else continue
 
-    recorder.note(:end)
-    tasks.uncanceled(forever, () => recorder.writer.sync())
+    // A second Ctrl-C would kill the recorder, and leave the recording without its end.
+    sockets.ignore_signals([:int], () => recorder.finish(game, ending))
     return ending
   }
 }
