@@ -1,12 +1,7 @@
 # Notes
 
 ## Open questions
-- **Is the budget about touched memory or loaded memory?** It's taken to be about touched memory: a scene is over if any one of its valid windows is. Loaded memory is shown beside it.
-- **Can a region be cold if some valid window didn't have it loaded?** It's taken that it can't, since that window didn't show it untouched. So a file that only one level loads can be cold in that level, but not throughout.
-- **How short is a short scene?** One with fewer than three valid windows of the longest length, which is about 30 seconds by default. `--min-windows` changes that.
-- **Should a scene be warned of touches in the window that led into it?** It isn't, so a file that's only used in its first moment is cold there. The warning would also fall on all that the last scene was using.
-- **Is it enough to count pages by mapping?** That's all the kernel's list gives. It's why pages can count twice or be missed, as README.md lists, which are exceptions to rule 6 and can tip a verdict. Knowing each page would take root and the kernel's idle page tracking, and still miss freed pages.
-- **Should a recording have checksums?** It has none. If a mark's line is lost, the window that it cut counts as valid, and one stray zero ends the recording there.
+There are none.
 
 ## Rules that must always hold
 1. A window that crosses a scene change counts toward no scene.
@@ -20,6 +15,12 @@
 9. The reading taken on stopping can warn me, but never changes a touched amount, a verdict or what's called cold.
 
 ## Other rules
+- The budget is about touched memory. Loaded memory is shown beside it.
+- Cold needs the region loaded in every valid window. So a file that only one level loads can be cold in that level, but not throughout.
+- A scene is short if it has fewer than three valid windows of the longest length, unless `--min-windows` says otherwise.
+- The scene that's entered gets no warning from the window before it.
+- Pages are counted by mapping. So they can count twice or be missed, as README.md lists, which are exceptions to rule 6 and can tip a verdict.
+- Recordings have no checksums.
 - A scene change happens when its line arrives. Naming the current scene again is a change too, and visits to scenes of the same name are pooled.
 - An empty line marks a scene called `scene N`, where it's the Nth mark, or the next number that no earlier scene has. The first scene is `start` unless `--scene` names it.
 - The windows of a sweep share one clear. A mark begins a new sweep at once.

@@ -54,7 +54,7 @@ Each scene then has its curve, and a row for each region. An amount is the most 
 ## What it can't see
 - **A whole scene may touch more than its fullest window.** If a curve is still rising at its end, record again with a longer window.
 - **Cold means that no valid window saw a touch.** A touch can be missed while the flags are being read for the last time and cleared again, and nothing is measured after a scene's last valid window. The report says how much of each scene is covered, without those times, and warns if a discarded window saw a cold region touched. That warning is given for the whole recording and the scene that was left, and not for the one that was entered.
-- **The last reading can't always be had,** and a file that's first used in the last window is then cold with no warning. That's so if the game has ended, or if its list of mappings can't be read, takes over 5 seconds, or overlaps 50 times running. The recording still ends, and is complete. `record` says what happened, but the report doesn't.
+- **The last reading can't always be had,** and a file that's first used in the last window is then cold with no warning. That's so if the game has ended, or if its list of mappings can't be read, takes over 5 seconds, or overlaps 50 times running. The recording still ends, and is complete. `record` says what happened, but the report doesn't. A signal during a clear leaves no window to read, and a stop waits for an ordinary reading that's under way, however long the kernel takes.
 - **Only mapped files have names.** A file that the game reads into a buffer counts as that buffer. Other processes aren't measured.
 - **Memory that's freed before a reading is missed.** So a streamed file can be called cold, if the game drops each part after using it, and leaves another part loaded.
 - **A region is only cold as a whole,** and the kernel joins neighbouring unnamed mappings. So an unused allocation beside a busy one shows only as a row with much more loaded than touched.
@@ -62,6 +62,7 @@ Each scene then has its curve, and a row for each region. An amount is the most 
 - **GPU and other device memory, and hugetlbfs pages,** have no usable flags. They're shown as unmeasured, and aren't in the verdict.
 - **Some memory reads too high.** A huge page counts whole. A page that's mapped twice counts twice, in a cold size too, and so can one that the game moves with `mremap` during a reading. A file such as the C library can read as touched because another process used it.
 - **A machine that's short of memory reads too low,** since the kernel then clears the flags itself. So does a game whose flags another tool is clearing.
+- **A line that's lost from a recording may go unnoticed,** since there are no checksums. Without a mark's line, the window that it cut counts as valid, and its scene is pooled with the one before, so a short scene can pass. Without a reading's line, the only window that was over the budget can be gone, or a region's only touch, so a scene can pass or a file be called cold. A zero byte ends the recording at its line, and it then counts as cut short.
 
 Each clear also resets the game's soft-dirty bits, if the kernel has them. That costs the game a minor fault for each page that it then writes, and would confuse a tool such as CRIU.
 
