@@ -70,7 +70,7 @@ Each clear also resets the game's soft-dirty bits, if the kernel has them. That 
 **The report's figures,** for any events that a recorder could write. src/history.stet says what the events mean, and src/promises.stet what the report has to say.
 - A report is made from every event that's read from the recording, in order. Play begins in the header's first scene, and just the scenes that were played are reported.
 - A window counts once, toward the scene being played, unless a change was marked after its flags were cleared. Then it's in no scene's curves, verdict or cold regions.
-- The reading taken on stopping is never a valid window, so it changes none of the figures below.
+- What's recorded as the last reading is never a valid window, so it changes no touched amount, verdict or cold list.
 - Each touched amount, for a scene or a region, is one that a single valid window saw, and no valid window of that length saw more.
 - A scene is over budget exactly when one of its valid windows touched more than the budget.
 - `report` exits with 2 if it can't load the recording or print. Otherwise it exits with 1 if any valid window is over the budget. If none is, it exits with 0 when the recording is complete, some scene isn't undersampled, and each one that is has been excused. In every other case it exits with 3.
@@ -80,7 +80,7 @@ Each clear also resets the game's soft-dirty bits, if the kernel has them. That 
 
 **Adding up a reading.** Once the kernel's list of mappings has been parsed and accepted, each measured mapping counts once, in the total and in its own region. A region only reads as untouched if each of its measured mappings did.
 
-**The recorder's order.** A clear is written before it begins, and the flags are only read once it has succeeded. Until the stop, a window holds the latest reading, and is only written after the tester's input has been read again, and the marks from that have been written, once each and in order. The reading taken on stopping isn't written as an ordinary window, and no error in taking it keeps the recording from getting its end.
+**The recorder's order.** A clear is written before it begins, and the flags are only read once it has succeeded. Until the stop, a window holds the latest reading, and is only written after the tester's input has been read again, and the marks from that have been written, once each and in order. Once the sweeps are over, a reading is only written as the last reading, and no error in taking it keeps the recording from getting its end. That a stop ends the sweeps is only tested.
 
 ## What's only tested
 - **Timing:** that a mark which has arrived is seen by that read, that no valid window follows a signal, that the open window is read once more or given up promptly, and that each window is read, and has its length. A simulated machine tries a mark, a signal and the game's exit at each millisecond of two sweeps, a touch and a stop at each millisecond of one, and generated scene changes among slow clears and stalled reads.

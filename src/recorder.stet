@@ -83,6 +83,7 @@ fn Recorder.sweep(edit self, game: Game, windows_ms: Lengths) -> Ending? {
     }
   }
 
+  // A clear that fails or is interrupted leaves no window for the last reading.
   claim if @has_open_window { last Game.clear_flags returned true }
 
   @has_open_window = false
