@@ -1,7 +1,8 @@
 # Notes
 
 ## Open questions
-There are none.
+- Should a window that a mark cuts also keep a file from being unloaded from the scene that's entered? For now it only protects the scene in which it began, as with `report`'s warning. So a file that a scene only uses before its mark arrives can be spare there.
+- Should `plan` refuse a recording beside an earlier, shorter copy of itself? Their bytes differ, so for now they're pooled. The windows that they share then count twice toward `--min-windows`.
 
 ## Rules that must always hold
 1. A window that crosses a scene change counts toward no scene.
@@ -13,9 +14,12 @@ There are none.
 7. A playtest isn't lost: a recording is never overwritten, and one that was cut short can still be reported.
 8. `report` exits with 0 only if the recording is complete, some scene is within budget, and every other scene is too, or is only undersampled and excused.
 9. The reading taken on stopping can warn me, but never changes a touched amount, a verdict or what's called cold.
+10. I'm never told to unload a file from a scene where any tester's window, valid or discarded, saw it touched.
+11. A scene is only said to fit if it isn't undersampled, and each of its valid windows would have fitted without the files to unload.
+12. The order in which I give recordings changes no amount, verdict, list of files or exit code.
 
 ## Other rules
-- The budget is about touched memory. Loaded memory is shown beside it.
+- `report`'s budget is about touched memory, with loaded memory shown beside it. `plan`'s `--memory` is about loaded memory.
 - Cold needs the region loaded in every valid window. So a file that only one level loads can be cold in that level, but not throughout.
 - A scene is short if it has fewer than three valid windows of the longest length, unless `--min-windows` says otherwise.
 - The scene that's entered gets no warning from the window before it.
@@ -33,7 +37,14 @@ There are none.
 - Loaded means in RAM or in swap. A mapping with no pages yet isn't listed. A cold region's size is the least that any valid window had loaded, and other loaded sizes are the most.
 - Shared memory has a path, but is listed as other memory and not as a file.
 - K, M and G in a budget are powers of 1,024, and a scene that touches exactly the budget is within it.
-- `--json` prints one line, in the form of src/golden/report.json. Every member is always there, and is null if no valid window measured it. An undersampled scene that isn't over budget has the verdict `unknown`.
+- `--json` prints one line, in the form of src/golden/report.json, or of those in src/golden/plans/. Every member is always there, and is null if no valid window measured it. An undersampled scene that isn't over budget has the verdict `unknown`.
 - A recording ends before an unfinished last line, or one in which a power cut left zeros. Any other damaged line makes the report fail, and so does an event with an unknown member.
 - A thread's id stands for its process, and a game has ended when its last thread has.
 - A process can have one recorder at a time, whoever runs it. The lock is the empty folder /tmp/touched-PID, which is left there.
+- `plan` reads every recording even after an error, and prints a line for each that's at fault. One that differs from the first good one, or repeats an earlier one, is named along with that one.
+- Recordings have the same window lengths if their headers list the same ones, in any order. To have the same bytes, they have to match past a cut too.
+- A root is matched as written, by whole folder names, and needn't exist. It can be `/`, and can't be empty. Shared memory isn't a file even below a root.
+- A recording shows a file if any of its windows, valid or discarded, has it. So with `--root`, a recording that has no windows is an error.
+- Files that get the same name have their amounts added within each window.
+- An undersampled scene that's too big is `TOO BIG by` its Loaded less SIZE. Only the JSON says that it's undersampled.
+- In a plan's lists, a byte of a name that isn't UTF-8 sorts as that byte, and not as its escape.
