@@ -1,0 +1,43 @@
+import ./recording { LastReading, Mark }
+import ./samples { window }
+import ./tally { Sampling }
+
+fn pool_of(events: [What]) -> Pool {
+  var pool = Pool.new()
+  for what in events { pool.add(what) }
+  pool
+}
+
+fn mark(scene: Str) -> What { :mark(Mark { scene }) }
+
+fn reading(loaded: Int, touched: Int) -> What { :reading(window(100, [("a", loaded, touched)])) }
+
+fn spare_size(pool: Pool, scene: Str) -> Int? {
+  pool.scenes[scene].spare(Sampling { longest_ms: 100, min_windows: 2 }).get("a")
+}
+
+test "visits that are each too short can make a file spare, at the least that was loaded" {
+  first: List<What> = [mark("cave"), :clear, reading(30, 0), :end]
+  expect spare_size(pool_of(first), "cave") is none
+  expect spare_size(pool_of(first + [mark("cave"), :clear, reading(20, 0)]), "cave") == 20
+}
+
+test "a file isn't spare in a scene where another tester used it, or didn't have it" {
+  cold: List<What> = [:clear, reading(30, 0), :clear, reading(30, 0)]
+  other: List<What> = each(
+    [reading(30, 1)],
+    [reading(0, 0)],
+    [mark("shop"), reading(30, 1)],
+    [:last_reading(LastReading { memory: window(0, [("a", 30, 1)]).memory })],
+  )
+  first = [mark("shop")] + cold + [mark("cave")] + cold + [:end]
+  second = [mark("cave"), :clear] + other
+  pool = pool_of(each(first + second, second + first))
+  expect spare_size(pool, "cave") is none and spare_size(pool, "shop") == 30
+}
+
+test "idle memory goes by the valid windows that had the file" {
+  events: List<What> = [mark("cave"), :clear, reading(50, 45), reading(0, 0), reading(20, 0)]
+  pool = pool_of(events + [mark("cave"), reading(90, 90)])
+  expect pool.scenes["cave"].files["a"].idle == 5 and pool.scenes["cave"].loaded == [50, 0, 20]
+}
