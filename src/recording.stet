@@ -3,6 +3,7 @@
 // recording can be judged against any budget.
 import io
 import json { Json }
+import sha256 { Sha256 }
 import ./memory { Snapshot }
 
 // A length of time, or a time since the recording began. No Duration is longer.
@@ -46,11 +47,16 @@ pub fn Writer.add(self, event: Event) { @file.add(json.encode(event) + "\n") }
 pub fn Writer.sync(self) { @file.sync() }
 
 // Reads an event at a time, since a long playtest makes a large file.
-pub type Reader { input: io.Reader, pub readonly line_number: Size = 0 }
+pub type Reader { input: io.Reader, pub readonly line_number: Size = 0, hash: Sha256? = none }
 
 pub data Damaged { reason: Text }
 
 pub fn Reader.open(path: Path) -> Reader { Reader { input: io.reader(path) } }
+
+// Also hashes the bytes as they're read, since a pipe can't be read twice.
+pub fn Reader.open_hashed(path: Path) -> Reader {
+  Reader { input: io.reader(path), hash: Sha256.new() }
+}
 
 // The recording ends before a last line with no newline, which the recorder didn't finish, or
 // before a line with zeros in it, which a power cut leaves where writes were lost.
@@ -58,7 +64,13 @@ fn Reader.next_line(edit self) -> List<u8>? {
   @line_number += 1
   start = @input.position()
   line = try @input.read_until('\n')
-  if @input.position() - start > line.size and not line.has(0) { line } else { none }
+  is_finished = @input.position() - start > line.size
+  if edit @hash is some(hash) {
+    hash.add(line)
+    if is_finished { hash.add("\n") }
+  }
+
+  if is_finished and not line.has(0) { line } else { none }
 }
 
 pub fn Reader.header(edit self) -> Header {
@@ -70,4 +82,11 @@ pub fn Reader.header(edit self) -> Header {
 pub fn Reader.next_event(edit self) -> Event? {
   line = try @next_line()
   json.decode_strict<Event>(line) catch e { fail Damaged { reason: "{e}" } }
+}
+
+// Returns the hash of the whole file, including whatever follows a cut.
+pub fn Reader.digest(edit self) -> [u8; 32] {
+  edit hash = @hash else panic("the reader came from open_hashed")
+  while @input.next() is some(chunk) { hash.add(chunk) }
+  hash.digest()
 }

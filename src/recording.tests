@@ -52,6 +52,19 @@ test "a recording ends where a power cut left zeros, even if later lines survive
   expect read_events() == events()[..2]
 }
 
+test "the digest covers every byte, wherever the recording was cut" {
+  write_sample()
+  whole = Fs.files["run"].replace("mark", each("mark", "m\u{0}rk"))
+  for size in whole.find_or_end('\n') + 1..=whole.size {
+    Fs.files["run"] = whole[..size]
+    var reader = Reader.open_hashed("run")
+    _ = reader.header()
+    while reader.next_event() is not none {}
+    digest = reader.digest()
+    expect digest == sha256.sha256(whole[..size])
+  }
+}
+
 test "a damaged line isn't skipped" {
   write_sample()
   (good, bad) = each(
