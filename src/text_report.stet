@@ -11,15 +11,19 @@ const discarded_warning = "but touched in a discarded window"
 
 // Names come from the game and the tester, and mustn't be able to control the terminal. What
 // can't be shown is escaped, so that two such names don't look alike.
-fn safe(name: Str) -> Text { "{system.unquoted_line(name)}" }
+pub fn safe(name: Str) -> Text { "{system.unquoted_line(name)}" }
 
-fn size(amount: Int?) -> Text { printf.format_size(amount else return "-", :binary) }
+pub fn size(amount: Int?) -> Text { printf.format_size(amount else return "-", :binary) }
 
 fn length(ms: Millis?) -> Text { "{Duration.from_ms(ms else return "-")}" }
 
 fn seconds(ms: Millis) -> Text { "{(F64(ms) / 1000.0).to_fixed(1)}s" }
 
-fn indented(table_text: Str) -> Text { table_text.lines().map(line => "  {line}\n").join("") }
+pub fn indented(table_text: Str) -> Text { table_text.lines().map(line => "  {line}\n").join("") }
+
+pub fn unmeasured_note(amount: Amount) -> Text {
+  if amount > 0 { " (leaves out {size(amount)} unmeasured)" } else { "" }
+}
 
 fn verdict(scene: SceneFindings, budget: Amount) -> Text {
   match scene.verdict {
@@ -35,17 +39,12 @@ fn verdict(scene: SceneFindings, budget: Amount) -> Text {
 fn summary(found: Findings) -> Text {
   var rows: List<List<Text>> = [["Scene", "Played", "Loaded", "Touched", "Verdict"]]
   for scene in found.scenes {
-    var outcome = verdict(scene, found.budget)
-    if scene.unmeasured > 0 {
-      outcome += " (leaves out {size(scene.unmeasured)} unmeasured)"
-    }
-
     rows.push([
       safe(scene.name),
       seconds(scene.played_ms),
       size(scene.loaded),
       size(scene.touched),
-      outcome,
+      verdict(scene, found.budget) + unmeasured_note(scene.unmeasured),
     ])
   }
 
