@@ -189,9 +189,23 @@ pub fn Findings.is_over_budget(self) -> Bool {
 }
 
 // A reason not to pass a recording, even if no scene is over the budget.
-pub type Doubt = cut_short | undersampled(scene: Text) | nothing_judged
+pub type Doubt = cut_short | file_cut_short(file: Text) | undersampled(scene: Text) | nothing_judged
 
-// The scenes that `excused` names may be undersampled.
+// Each scene is its name, and whether it's undersampled, which those that `excused` names may be.
+pub fn sampling_doubts(scenes: [(Text, Bool)], excused: [Text]) -> List<Doubt> {
+  claim result.is_empty()
+    == ((any scene in scenes { not scene.1 })
+      and every scene in scenes { not scene.1 or excused.has(scene.0) })
+
+  var doubts = List<Doubt>()
+  for (name, is_undersampled) in scenes {
+    if is_undersampled and not excused.has(name) { doubts.push(:undersampled(name)) }
+  }
+
+  if scenes.all(((_, is_undersampled)) => is_undersampled) { doubts.push(:nothing_judged) }
+  doubts
+}
+
 pub fn Findings.doubts(self, excused: [Text]) -> List<Doubt> {
   claim result.is_empty()
     == (@is_complete
@@ -200,12 +214,5 @@ pub fn Findings.doubts(self, excused: [Text]) -> List<Doubt> {
 
   var doubts = List<Doubt>()
   if not @is_complete { doubts.push(:cut_short) }
-  for scene in @scenes {
-    if scene.is_undersampled and not excused.has(scene.name) {
-      doubts.push(:undersampled(scene.name))
-    }
-  }
-
-  if @scenes.all(scene => scene.is_undersampled) { doubts.push(:nothing_judged) }
-  doubts
+  doubts + sampling_doubts(@scenes.map(scene => (scene.name, scene.is_undersampled)), excused)
 }

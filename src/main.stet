@@ -1,5 +1,6 @@
 // touched record PID --out FILE
 // touched report FILE --budget SIZE
+// touched plan FILE... --memory SIZE
 import cli
 import exec
 import io
@@ -7,7 +8,7 @@ import json
 import settings
 import sockets
 import system
-import ./findings
+import ./findings { Doubt }
 import ./game { Game, Pid }
 import ./history
 import ./memory
@@ -15,14 +16,18 @@ import ./playtest { Playtest }
 import ./promises
 import ./recorder
 import ./recording { Lengths }
+import ./roots { Roots }
+import ./runs
 import ./smaps
 import ./tally { MinWindows }
+import ./text_plan
 import ./text_report
 
 // Measures how much of a running game's memory each scene really uses.
 type Command =
   | record(pid: Pid, Record)  // measure a game, and take each line of input as a new scene's name
   | report(file: cli.File, Report)  // judge a recording: exit with 1 if over budget, 3 if unsure
+  | plan(files: Files, PlanOptions)  // say what to unload: exit with 1 if too big, 3 if unsure
 
 data Record {
   out: cli.File,          // the recording to make, which mustn't exist yet
@@ -38,6 +43,16 @@ data Report {
   json: Bool,                   // print JSON, which has every region
 }
 
+data PlanOptions {
+  memory: Budget,               // the most memory that a scene may have loaded, such as 4.5G
+  roots: List<Root>,            // list only files below this folder, once for each install
+  min_windows: MinWindows = 3,  // a scene with fewer of the longest windows is undersampled
+  allow_short: List<Text>,      // a scene that may be undersampled, once for each
+  json: Bool,                   // print JSON
+}
+
+type Files = List<cli.File> where it.size > 0
+type Root = Text where not it.is_empty(), "can't be empty"
 type Top = Int where it >= 1
 type Budget { bytes: memory.Amount }
 
@@ -66,6 +81,10 @@ Report is cli.Cli {
   budget as "-b --budget SIZE", allow_short as "--allow-short NAME"
 }
 
+PlanOptions is cli.Cli {
+  memory as "--memory SIZE", roots as "--root DIR", allow_short as "--allow-short NAME"
+}
+
 const default_windows_ms: Lengths = [100, 300, 1000, 3000, 10_000]
 
 fn window_lengths(windows: [Window]) -> Lengths {
@@ -76,6 +95,12 @@ fn window_lengths(windows: [Window]) -> Lengths {
 }
 
 fn report_error(message: Str) -> u8 { io.report(2, "touched: {system.unquoted_line(message)}") }
+
+fn report_doubts(doubts: [Doubt]) -> u8 {
+  // A log line would cut a long name short.
+  for doubt in doubts { io.print_error("touched: {text_report.describe(doubt)}") }
+  if doubts.is_empty() { 0 } else { 3 }
+}
 
 fn describe(problem: game.Problem, pid: Pid) -> Text {
   match problem {
@@ -142,11 +167,23 @@ fn report(file: cli.File, options: Report) -> u8 {
   }
 
   if found.is_over_budget() { return 1 }
-  doubts = found.doubts(options.allow_short)
+  report_doubts(found.doubts(options.allow_short))
+}
 
-  // A log line would cut a long name short.
-  for doubt in doubts { io.print_error("touched: {text_report.describe(doubt)}") }
-  if doubts.is_empty() { 0 } else { 3 }
+fn plan(files: Files, options: PlanOptions) -> u8 {
+  pooled = runs.load(files, Roots.new(options.roots)) catch e {
+    for message in e.messages { io.print_error("touched: {text_report.safe(message)}") }
+    return 2
+  }
+
+  planned = pooled.plan(options.memory.bytes, options.min_windows)
+  output = if options.json { json.encode(planned) + "\n" } else { text_plan.render(planned) }
+  io.write_stdout(output) catch e {
+    return report_error("the plan is incomplete: {e.unquoted()}")
+  }
+
+  if planned.is_too_big() { return 1 }
+  report_doubts(pooled.doubts(planned, options.allow_short))
 }
 
 fn main() -> u8 {
@@ -163,5 +200,6 @@ fn main() -> u8 {
       exit_code
     }
     :report(file, options) => report(file, options)
+    :plan(files, options) => plan(files, options)
   }
 }

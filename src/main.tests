@@ -6,7 +6,7 @@ import server/scenarios {
   CommandResult, HostProcess, read_file, remove_file, run_command, start_command, wait, write_file,
 }
 import sim
-import ./recording { Event, Header, Mark, What }
+import ./recording { Event, Header, LastReading, Mark, Reading, What }
 import ./samples { mapping, window }
 
 with scenarios
@@ -14,6 +14,7 @@ with scenarios
 const sample_recording: Str = embed "golden/recording.jsonl"
 const sample_report: Str = embed "golden/report.json"  // It has spaces only for the reader's sake.
 const expected_reports = embed "golden/reports/"
+const expected_plans = embed "golden/plans/"
 
 type GameEnd = gone | exiting | replaced
 
@@ -748,9 +749,9 @@ fn visit(scene: Str, heap_mib: [Int]) -> List<What> {
   [What.mark(Mark { scene })] + sweeps(heap_mib)
 }
 
-// Play begins in the menu, and only windows take time.
-fn recording_of(events: [What]) -> Text {
-  header = Header { program: "game", pid: 7, windows_ms: [1000], first_scene: "menu" }
+// Only windows take time.
+fn recording_of(events: [What], first_scene: Str = "menu", windows_ms: Lengths = [1000]) -> Text {
+  header = Header { program: "game", pid: 7, windows_ms, first_scene }
   var text = json.encode(header) + "\n", at_ms = 0
   for what in events {
     if what is :reading(reading) { at_ms += reading.window_ms }
@@ -981,5 +982,126 @@ test "whatever fails while recording, what reached the disk can be reported" {
 
     scenarios.power_loss()
     expect run_command("report run -b 1M").exit_code == 3  // It's too short to pass.
+  })
+}
+
+fn expected_plan(name: Str, exit_code: Int = 0, reasons: [Text] = []) -> CommandResult {
+  file = expected_plans.first_where(file => file.0 == name) else panic("there's no such plan")
+  CommandResult { exit_code, stdout: file.1.utf8_lossy(), stderr: error_lines(reasons) }
+}
+
+// Each is a name, the MiB loaded and the MiB touched.
+type Regions = List<(Text, Int, Int)>
+
+fn in_mib(regions: Regions, window_ms: Int = 1000) -> Reading {
+  window(window_ms, regions.map(region => (region.0[..], region.1 * mib, region.2 * mib)))
+}
+
+fn steady(count: Size, regions: Regions) -> List<What> {
+  var events = List<What>()
+  for _ in 0..count { events += [:clear, :reading(in_mib(regions))] }
+  events
+}
+
+fn enter(scene: Str) -> List<What> { visit(scene, []) }
+
+test "a plan unloads the largest spare files, and stops once the scene fits" {
+  movies: Regions = [("/game/movies.pak", 32, 0)]
+  menu = steady(3, movies + [("[heap]", 48, 4), ("/game/ui.pak", 20, 2)])
+  forest = steady(
+    3,
+    movies + [
+      ("[heap]", 48, 30),
+      ("/game/ui.pak", 20, 0),
+      ("/game/hd.pak", 40, 0),
+      ("/game/Intro.pak", 32, 0),
+    ],
+  )
+  with_game(() => {
+    write_file("run", recording_of(menu + enter("forest") + forest + [:end]))
+    expect run_command("plan run --memory 100M") == expected_plan("fits.txt")
+  })
+}
+
+test "different installs pool, and one tester's secret room stays loaded" {
+  others: Regions = [("[heap]", 50, 20), ("/opt/game2/big.pak", 70, 0)]
+  libm: Regions = [("/usr/lib/libm.so", 2, 0)]
+  first = others + [("/opt/game/secret.pak", 64, 0), ("/opt/game/data/movies.pak", 32, 0)]
+  second = others + [("/opt/qa/build/secret.pak", 64, 8), ("/opt/qa/build/data/movies.pak", 32, 0)]
+  with_game(() => {
+    events = steady(2, first + libm) + enter("shop") + steady(3, first)
+    write_file("one", recording_of(events + [:end], "forest"))
+    write_file("two", recording_of(enter("forest") + steady(1, second + libm) + [:end], "loading"))
+    folders = "--root /opt/game --root /opt/qa/build/ --root /opt/qa"
+    expect run_command("plan one two --memory 190M {folders} --allow-short loading")
+      == expected_plan("two-installs.txt")
+  })
+}
+
+test "a plan doesn't pass a recording that was cut short, or an undersampled scene" {
+  light: Regions = [("[heap]", 40, 10)]
+  boss = enter("boss") + steady(1, [("[heap]", 80, 10), ("/game/movies.pak", 32, 0)])
+  with_game(() => {
+    write_file("one", recording_of(steady(2, light) + boss + [:end]))
+    write_file("two", recording_of(steady(1, light), "credits"))
+    expect run_command("plan one two --memory 100M --min-windows 2 --allow-short credits")
+      == expected_plan("cut-short.txt", 3, ["cut short: two", "undersampled: boss"])
+
+    write_file("three", recording_of([], "credits"))
+    expect run_command("plan two three --memory 100M --allow-short credits").stderr
+      == error_lines(["cut short: two", "cut short: three", "no scene was judged"])
+  })
+}
+
+test "a copy of a recording isn't a second tester" {
+  with_game(() => {
+    played =
+      recording_of(steady(2, [("[heap]", 80, 10), ("/game/movies.pak", 32, 0)]) + [:end], "boss")
+    for name in ["one", "copy"] { write_file("./{name}", played) }
+    write_file("longer", played + " ")
+    again = each("one", "copy")
+    expect run_command("plan one longer {again} --memory 100M")
+      == refusal("{again}: it has the same bytes as one")
+  })
+}
+
+test "a recording has to show a file below a root, in a window of any kind" {
+  installed: Regions = [("[heap]", 80, 10), ("/game/movies.pak", 32, 0)]
+  elsewhere = steady(each(0, 1), [("[heap]", 80, 10), ("/game2/movies.pak", 32, 32)])
+  discarded: List<What> = each(enter("cave") + [:reading(in_mib(installed))], [
+    :last_reading(LastReading { memory: in_mib(installed).memory }),
+  ])
+  with_game(() => {
+    write_file("one", recording_of(steady(3, installed) + [:end]))
+    write_file("two", recording_of(elsewhere + [:end], "cave"))
+    command = "plan one two --memory 100M --root /game"
+    expect run_command(command) == refusal("two: it shows no file below any --root")
+    write_file("two", recording_of(elsewhere + [:clear] + discarded + [:end], "cave"))
+    expect run_command("{command} --allow-short cave").exit_code == 0
+  })
+}
+
+test "a plan names every recording that's at fault" {
+  with_game(() => {
+    write_file("good", recording_of([], windows_ms: [100, 1000]))
+    write_file("reordered", recording_of([], windows_ms: [1000, 100]))
+    write_file("editor", recording_of([], windows_ms: [100, 1000]).replace("game", "edit"))
+    write_file("slow", recording_of([]))
+    write_file("damaged", recording_of([:end, :clear]))
+    write_file("odd", recording_of([:clear, :reading(in_mib([], 5))]))
+    expect run_command("plan missing good reordered editor slow damaged odd --memory 1G")
+      == CommandResult {
+        exit_code: 2,
+        stderr: error_lines([
+          "missing: no such file or folder",
+          "editor: its program is edit, but that of good is game",
+          "slow: its window lengths differ from those of good",
+          "damaged: line 3: it comes after the recording's end",
+          "odd: line 3: the header has no window of 5 ms",
+        ]),
+      }
+
+    wrong = run_command(each("plan --memory 1G", "plan good", "plan good --memory 1G --root="))
+    expect wrong.exit_code == 2 and wrong.stderr.contains("--help")
   })
 }

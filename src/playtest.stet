@@ -181,6 +181,8 @@ pub fn Playtest.add(edit self, event: Event) {
 
 pub data BadLine { line_number: Size, reason: Text }
 
+pub fn BadLine.message(self, file: Str) -> Text { "{file}: line {@line_number}: {@reason}" }
+
 pub fn Playtest.load(path: Path) -> Playtest {
   // It's made of the file's header and all of its events, in order.
   claim before Playtest.add(_, event) {

@@ -166,6 +166,7 @@ pub fn render(found: Findings, top: Int) -> Text {
 pub fn describe(doubt: Doubt) -> Text {
   match doubt {
     :cut_short => "the recording was cut short"
+    :file_cut_short(file) => "cut short: {safe(file)}"
     :undersampled(scene) => "undersampled: {safe(scene)}"
     :nothing_judged => "no scene was judged"
   }

@@ -1,0 +1,114 @@
+// Reads the testers' recordings into one pool, and refuses those that don't belong together.
+import cli
+import io
+import ./findings { Doubt }
+import ./memory { Amount, Snapshot }
+import ./plan { Plan }
+import ./playtest { BadLine, Playtest }
+import ./pool { Pool }
+import ./recording { Damaged, Event, Header, Reading, What }
+import ./roots { Roots, unlisted }
+import ./tally { MinWindows, Sampling }
+
+pub data Run { file: Text, header: Header, is_complete: Bool, shows_a_file: Bool, digest: [u8; 32] }
+
+pub data Pooled { runs: List<Run>, pool: Pool } where not runs.is_empty()
+
+// There's a message for each recording that's at fault.
+pub data Refused { messages: List<Text> }
+
+fn shows_a_file(what: What) -> Bool {
+  match what {
+    :reading(window) => window.memory.regions.any((name, _) => name != unlisted)
+    :last_reading(last) => last.memory.regions.any((name, _) => name != unlisted)
+    :mark(_) | :clear | :end => false
+  }
+}
+
+fn without_regions(event: Event) -> Event {
+  :reading(window) = event.what else return event
+  what = What.reading(Reading { window_ms: window.window_ms, memory: Snapshot.new() })
+  Event { at_ms: event.at_ms, what }
+}
+
+fn add_run(edit pool: Pool, path: Path, file: Str, roots: Roots) -> Run {
+  var reader = recording.Reader.open_hashed(path)
+  {
+    header = reader.header()
+    var playtest = Playtest.new(header), has_file = false
+    pool.add(:mark(recording.Mark { scene: header.first_scene }))
+    while reader.next_event() is some(event) {
+      // This refuses just what `report` does. Tallying the regions too would double the time.
+      playtest.add(without_regions(event))
+      renamed = roots.rename(event.what)
+      has_file = has_file or shows_a_file(renamed)
+      pool.add(renamed)
+    }
+
+    Run {
+      file,
+      header,
+      is_complete: playtest.has_ended,
+      shows_a_file: has_file,
+      digest: reader.digest(),
+    }
+  } catch Damaged(e) {
+    fail BadLine { line_number: reader.line_number, reason: e.reason }
+  }
+}
+
+// Returns why it can't join the earlier runs, if it can't.
+fn Run.fault(self, earlier: [Run], roots: Roots) -> Text? {
+  if not roots.is_empty() and not @shows_a_file { return "it shows no file below any --root" }
+  for other in earlier {
+    if other.header.program != @header.program {
+      return "its program is {@header.program}, but that of {other.file} is {other.header.program}"
+    }
+
+    if Set.of(other.header.windows_ms) != Set.of(@header.windows_ms) {
+      return "its window lengths differ from those of {other.file}"
+    }
+
+    if other.digest == @digest { return "it has the same bytes as {other.file}" }
+  }
+
+  none
+}
+
+pub fn load(files: [cli.File], roots: Roots) -> Pooled {
+  require not files.is_empty()
+
+  var runs = List<Run>(), pool = Pool.new(), messages = List<Text>()
+  for file in files {
+    run = add_run(edit pool, file.path(), file.text(), roots) catch e {
+      messages.push(match e {
+        BadLine(bad) => bad.message(file.text())
+        io.Error(failure) => failure.unquoted()
+      })
+
+      continue
+    }
+
+    if run.fault(runs, roots) is some(fault) {
+      messages.push("{run.file}: {fault}")
+    } else {
+      runs.push(run)
+    }
+  }
+
+  if not messages.is_empty() { fail Refused { messages } }
+  Pooled { runs, pool }
+}
+
+pub fn Pooled.plan(self, limit: Amount, min_windows: MinWindows) -> Plan {
+  header = @runs[0].header
+  longest_ms = header.windows_ms.max() else panic("a header has at least one length")
+  is_complete = @runs.all(run => run.is_complete)
+  plan.make(@pool, header.program, is_complete, limit, Sampling { longest_ms, min_windows })
+}
+
+pub fn Pooled.doubts(self, planned: Plan, excused: [Text]) -> List<Doubt> {
+  cut_short = @runs.filter(run => not run.is_complete).map(run => Doubt.file_cut_short(run.file))
+  scenes = planned.scenes.map(scene => (scene.name, scene.is_undersampled))
+  cut_short + findings.sampling_doubts(scenes, excused)
+}
