@@ -1105,3 +1105,85 @@ test "a plan names every recording that's at fault" {
     expect wrong.exit_code == 2 and wrong.stderr.contains("--help")
   })
 }
+
+test "a scene that's too big lists files to stream, and keeps those that a discarded window used" {
+  both: Regions = [("/game/movies.pak", 32, 0), ("/game/hot.pak", 6, 6)]
+  var cave = both + [("[heap]", 60, 50), ("/dev/shm/pool", 30, 0), ("/game/voices.pak", 128, 1)]
+  for name in ["a", "b", "c"] { cave.push(("/game/{name}.pak", 8, 4)) }
+  calm = cave + [("/game/boss.pak", 24, 0), ("/game/cave.pak", 40, 10)]
+  busy = cave + [("/game/boss.pak", 24, 0), ("/game/cave.pak", 40, 25)]
+  leaving = cave + [("/game/boss.pak", 24, 24), ("/game/cave.pak", 40, 10)]
+  ending = both + [("[heap]", 60, 5)]
+  at_stop = LastReading { memory: in_mib(ending + [("/game/outro.pak", 48, 1)]).memory }
+  var on_gpu = in_mib(calm)
+  on_gpu.memory.add_unmeasured(16 * mib)
+  var events: List<What> = [:clear, :reading(on_gpu)]
+  events += steady(1, busy)
+    + steady(1, calm)
+    + [:clear]
+    + enter("ending")
+    + [:reading(in_mib(leaving))]
+  events += steady(3, ending + [("/game/outro.pak", 48, 0)])
+    + [:clear, :last_reading(at_stop), :end]
+  with_game(() => {
+    write_file("run", recording_of(events, "cave"))
+    expect run_command("plan run --memory 100M") == expected_plan("too-big.txt", 1)
+  })
+}
+
+test "what unloading saves goes by each window, and not by the file's size" {
+  windows: List<Regions> = [
+    [("[heap]", 70, 10), ("/game/a.pak", 60, 0), ("/game/b.pak", 20, 0)],
+    [("[heap]", 75, 10), ("/game/a.pak", 30, 0), ("/game/b.pak", 20, 0)],
+    [("[heap]", 60, 10), ("/game/a.pak", 40, 0), ("/game/b.pak", 20, 0), ("/game/late.pak", 10, 0)],
+  ]
+  var events = List<What>()
+  for regions in windows {
+    events += [:clear, :reading(in_mib(regions, 100)), :reading(in_mib(regions))]
+  }
+
+  with_game(() => {
+    write_file("run", recording_of(events + [:end], "city", [100, 1000]))
+    expect run_command("plan run --memory 95M --json") == expected_plan("fullest-window.json")
+  })
+}
+
+test "files of the same name count as one, and an excused scene can be too big" {
+  menu = steady(3, [
+    ("[heap]", 60, 10),
+    ("/game/x.pak", 30, 0),
+    ("/dlc/x.pak", 20, 0),
+    ("/game/y.pak", 55, 0),
+    ("/dlc/y.pak", 4, 1),
+  ])
+  loading = enter("loading") + steady(1, [("[heap]", 110, 101), ("/game/x.pak", 30, 0)])
+  with_game(() => {
+    write_file("run", recording_of(menu + loading + enter("credits") + [:end]))
+    command = "plan run --root /game --root /dlc --allow-short loading --json"
+    expect run_command("{command} --memory 100M") == expected_plan("same-name.json", 1)
+  })
+}
+
+test "recordings give the same plan in any order" {
+  cold: Regions = [("[heap]", 50, 9), ("/b", 30, 0), ("/a", 30, 0), ("/secret", 40, 0)]
+  found: Regions = [("[heap]", 40, 9), ("/a", 35, 0), ("/b", 30, 0), ("/secret", 40, 1)]
+  with_game(() => {
+    // Each stops with a window open, which mustn't carry over into the next recording.
+    write_file("1", recording_of(steady(2, cold) + [:clear], "cave"))
+    write_file("2", recording_of(steady(1, cold) + enter("menu") + steady(3, cold), "cave"))
+    write_file("3", recording_of([What.clear] + enter("menu") + [:reading(in_mib(found))], "cave"))
+    order = each("1 3 2", "2 1 3", "2 3 1", "3 1 2", "3 2 1")
+    outcome = run_command("plan {order} --memory 80M")
+    expect outcome == run_command("plan 1 2 3 --memory 80M") and outcome.exit_code == 1
+    expect outcome.stdout.contains("30.0 MiB  /b\n  stream  40.0 MiB  /secret\n\n== menu ==\n")
+  })
+}
+
+test "a plan that can't be printed is an error, and not a verdict" {
+  with_game(() => {
+    write_file("run", sample_recording)
+    planner = start_command("plan run --memory {each(1, 9999)}", has_piped_output: true)
+    planner.close_output()
+    expect planner.wait_for_exit(1s) == 2 and planner.stderr().contains("plan is incomplete")
+  })
+}

@@ -1,6 +1,6 @@
 #!/usr/bin/env python3
 # Records a process with nearly as many mappings as Linux allows by default, and reports on an
-# hour's recording of a game with 1,500 regions.
+# hour's recording of a game with 1,500 regions. It makes a plan from each too.
 import json
 import mmap
 import os
@@ -16,6 +16,13 @@ def report(path, *options, exit_code=0):
     done = subprocess.run(command, stdout=subprocess.PIPE, text=True)
     assert done.returncode == exit_code, done.returncode
     return done.stdout
+
+
+def plan(*arguments, exit_code, piped=b""):
+    command = [PROGRAM, "plan", "--json", *arguments]
+    done = subprocess.run(command, stdout=subprocess.PIPE, input=piped)
+    assert done.returncode == exit_code, done.returncode
+    return json.loads(done.stdout)
 
 
 # Neighbours differ in their protection, so the kernel can't merge them.
@@ -34,6 +41,7 @@ while not Path("wide").exists() or Path("wide").read_bytes().count(b'"clear"') <
 recorder.stdin.close()
 assert recorder.wait() == 0
 assert report("wide", "--top", "100000").count("(cold)") > 59_000
+assert plan("wide", "--memory", "1M", exit_code=1)["scenes"][0]["after"] > 60_000 * 4096
 
 lengths = [100, 300, 1000, 3000, 10_000]
 regions = {f"/game/{n}.pak": {"loaded": 8192, "touched": n % 2 * 4096} for n in range(1500)}
@@ -55,3 +63,10 @@ with open("long", "w") as out:
 found = json.loads(report("long", "--json", exit_code=3))  # It has no end.
 assert len(found["cold_files"]) == 750
 assert [scene["touched"] for scene in found["scenes"]] == [750 * 4096] * 30
+
+# A second tester's recording comes through a pipe, which can only be read once.
+moved = Path("long").read_bytes().replace(b"/game/", b"/qa/")
+options = ["--root", "/game", "--root", "/qa", "--memory", str(800 * 8192)]
+planned = plan("long", "/dev/stdin", *options, exit_code=3, piped=moved)
+assert len(planned["never_used"]) == 750
+assert [len(scene["unload"]) for scene in planned["scenes"]] == [700] * 30
