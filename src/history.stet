@@ -44,6 +44,33 @@ pub spec fn valid_windows_in(first_scene: Text, events: [What], scene: Text) -> 
   }
 }
 
+// The scene in which a window began, if it ends after these events.
+pub spec fn scene_at_clear(first_scene: Text, events: [What]) -> Text? {
+  last = events.last() else return none
+  earlier = events[..events.size - 1]
+  if last is :clear {
+    scene_after(first_scene, earlier)
+  } else {
+    scene_at_clear(first_scene, earlier)
+  }
+}
+
+pub spec fn saw_touched(event: What, region: Text) -> Bool {
+  match event {
+    :reading(window) => window.memory.usage_of(region).touched > 0
+    :last_reading(last) => last.memory.usage_of(region).touched > 0
+    :mark(_) | :clear | :end => false
+  }
+}
+
+// Whether any window that began in the scene, valid or discarded, saw the region touched.
+pub spec fn was_touched_in(first_scene: Text, events: [What], scene: Text, region: Text) -> Bool {
+  last = events.last() else return false
+  earlier = events[..events.size - 1]
+  (saw_touched(last, region) and scene_at_clear(first_scene, earlier) == scene)
+    or was_touched_in(first_scene, earlier, scene, region)
+}
+
 // The reading that's taken on stopping changes no scene's valid windows, so it changes none of the
 // amounts, verdicts and cold lists, which `findings.judge` takes from those alone.
 pub proof fn last_reading_counts_for_nothing(first_scene: Text, events: [What], last: LastReading) {

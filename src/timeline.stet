@@ -37,6 +37,8 @@ pub fn Timeline.new(first_scene: Str) -> Timeline { Timeline { scene: first_scen
 
 pub spec fn Timeline.was_cleared(self) -> Bool { @sweep is not none }
 
+pub spec fn Timeline.cleared_in(self) -> Text? { @sweep?.scene }
+
 pub spec fn Timeline.has_changed_since_clear(self) -> Bool { @marks.size > @marks_at_clear.size }
 
 pub fn Timeline.advance(edit self, to: Millis) {
