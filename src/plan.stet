@@ -1,9 +1,12 @@
 // What to unload from each scene to fit in a given memory. This is what `plan` prints.
 import json { Json }
 import system
+import ./history
 import ./memory { Amount }
+import ./plan_promises { fits_without, is_most_without, is_ranked, is_right_unload, lists }
 import ./pool { Pool }
 import ./pooled_scene { PooledScene }
+import ./promises
 import ./tally { Sampling }
 
 const max_streamed = 5
@@ -36,6 +39,10 @@ pub ScenePlan is Json { writes_null = true }
 
 // A name's escapes don't sort as the bytes that they stand for.
 fn largest_first(sizes: Map<Text, Amount>) -> List<File> {
+  claim every file in result { sizes.get(file.name) == file.size }
+  claim every name, _ in sizes { lists(result, name) }
+  claim is_ranked(result)
+
   sizes
     .map((name, size) => (File { name, size }, system.raw_name_bytes(name)))
     .sorted_by(((file, bytes)) => (-file.size, bytes[..], file.name[..]))
@@ -49,8 +56,21 @@ fn unload_until_it_fits(
   limit: Amount,
   sampling: Sampling,
 ) -> (List<File>, Amount?) {
+  claim is_right_unload(result.0, scene, limit, sampling)
+  claim is_most_without(result.1, scene.windows, result.0)
+  claim if fits_without(scene.windows, [], limit) { result.0.is_empty() }
+
   var unload = List<File>(), left = copy scene.loaded
-  for file in largest_first(scene.spare(sampling)) {
+  spare = largest_first(scene.spare(sampling))
+  for count, file in spare {
+    invariant unload == spare[..count]
+    invariant left.size == scene.windows.size and every at, window in scene.windows {
+      left[at] == plan_promises.loaded_without(window, unload)
+    }
+
+    invariant count == 0 or not fits_without(scene.windows, [], limit)
+    invariant count == 0 or not fits_without(scene.windows, unload[..count - 1], limit)
+
     if left.all(amount => amount <= limit) { break }
     for at, saved in scene.files[file.name].while_cold { left[at] -= saved }
     unload.push(file)
@@ -70,6 +90,12 @@ fn to_stream(scene: PooledScene, unload: [File]) -> List<File> {
 }
 
 fn plan_scene(name: Str, scene: PooledScene, limit: Amount, sampling: Sampling) -> ScenePlan {
+  claim result.name == name
+  claim plan_promises.has_right_verdict(result, scene.windows, limit, sampling)
+  claim is_right_unload(result.unload, scene, limit, sampling)
+  claim is_most_without(result.loaded, scene.windows, [])
+  claim is_most_without(result.after, scene.windows, result.unload)
+
   is_undersampled = scene.is_undersampled(sampling)
   (unload, after) = unload_until_it_fits(scene, limit, sampling)
   verdict: Fit = if is_undersampled {
@@ -94,11 +120,32 @@ fn plan_scene(name: Str, scene: PooledScene, limit: Amount, sampling: Sampling) 
   }
 }
 
+fn keep_largest(edit sizes: Map<Text, Amount>, more: Map<Text, Amount>) {
+  claim every name: Text { sizes.has(name) == ((old sizes).has(name) or more.has(name)) }
+
+  for name, size in more { sizes[name] = max(sizes.get(name) else 0, size) }
+}
+
 fn never_used(pool: Pool, sampling: Sampling) -> List<File> {
+  claim every name: Text {
+    lists(result, name)
+      == ((any _, scene in pool.scenes { scene.is_spare(sampling, name) })
+        and every _, scene in pool.scenes { not scene.used.has(name) })
+  }
+
   var sizes = Map<Text, Amount>(), used = Set<Text>()
   for _, scene in pool.scenes {
+    invariant every name: Text {
+      used.has(name) == any key, done in pool.scenes { not _rest.has(key) and done.used.has(name) }
+    }
+
+    invariant every name: Text {
+      sizes.has(name)
+        == any key, done in pool.scenes { not _rest.has(key) and done.is_spare(sampling, name) }
+    }
+
     used.add_all(scene.used)
-    for name, size in scene.spare(sampling) { sizes[name] = max(sizes.get(name) else 0, size) }
+    keep_largest(edit sizes, scene.spare(sampling))
   }
 
   sizes.retain((name, _) => not used.has(name))
@@ -112,6 +159,40 @@ pub fn make(
   limit: Amount,
   sampling: Sampling,
 ) -> Plan {
+  claim every name: Text {
+    (any scene in result.scenes { scene.name == name }) == pool.scenes.has(name)
+  }
+
+  claim every scene in result.scenes {
+    windows = history.valid_windows_in("", pool.events, scene.name)
+    plan_promises.has_right_verdict(scene, windows, limit, sampling)
+      and is_most_without(scene.loaded, windows, [])
+      and is_most_without(scene.after, windows, scene.unload)
+      and pool.scenes.get(scene.name) is some(pooled)
+      and is_right_unload(scene.unload, pooled, limit, sampling)
+  }
+
+  // Nobody is told to unload a file from a scene where a window saw it touched.
+  claim every scene in result.scenes {
+    every file in scene.unload {
+      not history.was_touched_in("", pool.events, scene.name, file.name)
+    }
+  }
+
+  claim every file in result.never_used {
+    every scene: Text {
+      not history.was_touched_in("", pool.events, scene, file.name)
+    }
+  }
+
+  // A scene isn't said to fit for lack of evidence, or if any valid window wouldn't have.
+  claim every scene in result.scenes {
+    windows = history.valid_windows_in("", pool.events, scene.name)
+    if scene.verdict is :fits | :fits_after_unloading {
+      not promises.is_short(windows, sampling) and fits_without(windows, scene.unload, limit)
+    }
+  }
+
   Plan {
     program,
     is_complete,
