@@ -171,6 +171,29 @@ fn report(file: cli.File, options: Report) -> u8 {
 }
 
 fn plan(files: Files, options: PlanOptions) -> u8 {
+  claim before runs.Pooled.plan(given, limit, min_windows) {
+    last runs.load returned pooled
+      and identical(given, pooled)
+      and limit == options.memory.bytes
+      and min_windows == options.min_windows
+  }
+
+  claim if runs.load failed _ { io.write_stdout never called }
+  claim if runs.load failed _ or io.write_stdout failed _ {
+    result == 2
+  } else {
+    last runs.load returned pooled
+      and last runs.Pooled.plan returned planned
+      and result
+        == if planned.scenes.any(scene => scene.verdict is :too_big) {
+          1
+        } else if pooled.was_judged(planned, options.allow_short) {
+          0
+        } else {
+          3
+        }
+  }
+
   pooled = runs.load(files, Roots.new(options.roots)) catch e {
     for message in e.messages { io.print_error("touched: {text_report.safe(message)}") }
     return 2
@@ -188,6 +211,7 @@ fn plan(files: Files, options: PlanOptions) -> u8 {
 
 fn main() -> u8 {
   claim every report(_, _) returned exit_code { result == exit_code }
+  claim every plan(_, _) returned exit_code { result == exit_code }
 
   command = cli.read<Command>("touched") catch e { return cli.report(e) }
   match command {

@@ -32,12 +32,34 @@ fn without_regions(event: Event) -> Event {
 }
 
 fn add_run(edit pool: Pool, path: Path, file: Str, roots: Roots) -> Run {
+  // The pool gets a mark of the first scene, and then each of the file's events, renamed.
+  claim before Pool.add(_, what) {
+    if recording.Reader.next_event called {
+      last recording.Reader.next_event returned some(event)
+        and last Roots.rename(_, original) returned renamed
+        and identical(original, event.what)
+        and identical(what, renamed)
+    } else {
+      last recording.Reader.header returned header
+        and what is :mark(mark)
+        and mark.scene == header.first_scene
+    }
+  }
+
+  claim if succeeds {
+    last recording.Reader.next_event returned none
+      and pool.events.size == old pool.events.size + recording.Reader.next_event.calls.size
+  }
+
   var reader = recording.Reader.open_hashed(path)
   {
     header = reader.header()
     var playtest = Playtest.new(header), has_file = false
     pool.add(:mark(recording.Mark { scene: header.first_scene }))
     while reader.next_event() is some(event) {
+      invariant pool.events.size
+        == old pool.events.size + 1 + recording.Reader.next_event.calls.size
+
       // This refuses just what `report` does. Tallying the regions too would double the time.
       playtest.add(without_regions(event))
       renamed = roots.rename(event.what)
@@ -107,7 +129,16 @@ pub fn Pooled.plan(self, limit: Amount, min_windows: MinWindows) -> Plan {
   plan.make(@pool, header.program, is_complete, limit, Sampling { longest_ms, min_windows })
 }
 
+// Whether enough was recorded for a pass, given that no scene is too big.
+pub spec fn Pooled.was_judged(self, planned: Plan, excused: [Text]) -> Bool {
+  (every run in @runs { run.is_complete })
+    and (any scene in planned.scenes { not scene.is_undersampled })
+    and every scene in planned.scenes { not scene.is_undersampled or excused.has(scene.name) }
+}
+
 pub fn Pooled.doubts(self, planned: Plan, excused: [Text]) -> List<Doubt> {
+  claim result.is_empty() == @was_judged(planned, excused)
+
   cut_short = @runs.filter(run => not run.is_complete).map(run => Doubt.file_cut_short(run.file))
   scenes = planned.scenes.map(scene => (scene.name, scene.is_undersampled))
   cut_short + findings.sampling_doubts(scenes, excused)
