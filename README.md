@@ -1,5 +1,5 @@
 # touched
-Measures how much of a running game's memory each scene really uses, on Linux. While a tester plays, it clears the kernel's recently-used page flags, and reads them back after windows of several lengths. The report has a curve of touched memory for each scene and region, the scenes that are over a budget, and the loaded files that stayed cold.
+Measures how much of a running game's memory each scene really uses, on Linux. While a tester plays, it clears the kernel's recently-used page flags, and reads them back after windows of several lengths. The report has a curve of touched memory for each scene and region, the scenes that are over a budget, and the loaded files that stayed cold. A plan pools several testers' recordings, and says what to unload from each scene.
 
 Build it with `stet release -o out/touched`. It needs `dd` on the PATH, and has to run as the game's user or as root.
 
@@ -28,7 +28,7 @@ To mark scenes from a hotkey, run `mkfifo marks`, add `<> marks` to the command,
 
 `--top N` sets how many regions each list shows, and `--json` prints them all, in bytes, as in [this example](src/golden/report.json).
 
-This tries both commands on a stand-in game, and takes 9 seconds:
+This tries `record` and `report` on a stand-in game, and takes 9 seconds:
 
     mkdir -p tmp/demo && cd tmp/demo && cc -O1 -o game ../../test/game.c
     (sleep 5; echo forest; sleep 4) | ./game > /dev/null &
@@ -51,6 +51,49 @@ Its report begins like this:
 
 Each scene then has its curve, and a row for each region. An amount is the most that any one valid window of that length touched. `Lasted` is the longest that such a window took, with the time to clear and read the flags, which is about 100 ms for a game of 8 GiB.
 
+## Planning
+    touched plan ann.jsonl bo.jsonl --memory 4.5G --root /opt/game --root /opt/qa/build
+
+`report` judges what's touched, but a console has to hold what's loaded. `plan` pools scenes of the same name, and says what each has to do without. The recordings need the same program and window lengths, and no two may have the same bytes. `--min-windows`, `--allow-short` and `--json` work as in `report`.
+
+For the demo above, `touched plan play.jsonl --memory 64M --root "$PWD"` prints:
+
+    Plan for game, to fit in 64.0 MiB
+
+    Scene       Loaded      After  Verdict
+    menu     113.4 MiB   81.4 MiB  TOO BIG by 17.4 MiB
+    loading  113.4 MiB  113.4 MiB  undersampled
+    forest   113.4 MiB   81.4 MiB  TOO BIG by 17.4 MiB
+
+    Files never seen in use:
+      32.0 MiB  movies.pak
+
+    == menu ==
+      unload  32.0 MiB  movies.pak
+      stream  14.0 MiB  level.pak
+      stream   8.0 KiB  game
+
+    == forest ==
+      unload  32.0 MiB  movies.pak
+      stream   8.0 KiB  game
+
+- **Loaded** is the most that one valid window had loaded, and **After** the most that one would have had without the files to unload. A scene `fits`, `fits after unloading` or is `TOO BIG`.
+- **Unload** lists spare files, largest first, until the scene fits. A file is spare if it's cold in the pooled scene, and no discarded window that began there saw it touched.
+- **Stream** lists up to five other files for a scene that's still too big. Each has its idle memory: the least of loaded less touched, in the valid windows that had it. Streaming doesn't lower After.
+- **Files never seen in use** are spare in some scene, and no window of any recording saw them touched.
+- **An undersampled scene** lists no files. It's too big, even if excused, when one of its valid windows touched more than `--memory`.
+
+A file goes by its whole path. With `--root`, only files below those folders are listed, each by its path below the longest that matches, so that different installs pool. Files that get the same name count as one, and all other memory still counts as loaded. Each recording has to show a file below some root.
+
+**Paths and scene names, even `start` and `scene 2`, are matched as written.** One tester's `scene 2` is pooled with another's, wherever each of them was, and `Forest` isn't `forest`, so agree on names first. Give each root as the recording spells it: a whole path, with no links or `..` in it.
+
+| Exit code | Meaning |
+|-|-|
+| 0 | Every recording is complete, some scene fits, perhaps after unloading, and every other does too, or is only undersampled and excused. |
+| 1 | A scene is too big. |
+| 2 | There was an error. It names any recording at fault, and there's no plan. |
+| 3 | No scene is too big, but there's a reason not to pass, as in `report`. Each incomplete recording gets the line `touched: cut short: FILE`. |
+
 ## What it can't see
 - **A whole scene may touch more than its fullest window.** If a curve is still rising at its end, record again with a longer window.
 - **Cold means that no valid window saw a touch.** A touch can be missed while the flags are being read for the last time and cleared again, and nothing is measured after a scene's last valid window. The report says how much of each scene is covered, without those times, and warns if a discarded window saw a cold region touched. That warning is given for the whole recording and the scene that was left, and not for the one that was entered.
@@ -63,6 +106,7 @@ Each scene then has its curve, and a row for each region. An amount is the most 
 - **Some memory reads too high.** A huge page counts whole. A page that's mapped twice counts twice, in a cold size too, and so can one that the game moves with `mremap` during a reading. A file such as the C library can read as touched because another process used it.
 - **A machine that's short of memory reads too low,** since the kernel then clears the flags itself. So does a game whose flags another tool is clearing.
 - **A line that's lost from a recording may go unnoticed,** since there are no checksums. Without a mark's line, the window that it cut counts as valid, and its scene is pooled with the one before, so a short scene can pass. Without a reading's line, the only window that was over the budget can be gone, or a region's only touch, so a scene can pass or a file be called cold. A zero byte ends the recording at its line, and it then counts as cut short.
+- **A plan only knows what was played.** A room that no tester found may need a spare file. A recording and an earlier, shorter copy of it are taken for two testers' runs, so their shared windows count twice toward `--min-windows`.
 
 Each clear also resets the game's soft-dirty bits, if the kernel has them. That costs the game a minor fault for each page that it then writes, and would confuse a tool such as CRIU.
 
@@ -78,6 +122,14 @@ Each clear also resets the game's soft-dirty bits, if the kernel has them. That 
 - Otherwise a region is cold exactly when every valid window had it loaded and untouched. The same goes for the whole recording.
 - A cold region is in its list once, with the least that any of those windows read as loaded.
 
+**A plan's figures,** for the events that were pooled. src/plan_promises.stet says what a plan has to say.
+- Reading a recording pools each of its events, in order, after a mark of its first scene. Giving files their names in the plan changes no window's totals, adds up what's loaded under one name, and hides no touch.
+- No file is unloaded from a scene if a window that began there, valid or discarded, saw it touched. No window at all saw a touch of a file that's listed as never seen in use.
+- A scene is said to fit exactly when it isn't undersampled, and each of its valid windows would have fitted without the files to unload. An undersampled one is too big exactly when a valid window touched more than the memory.
+- Loaded and After are each the most that one valid window had, with and without those files.
+- The files to unload are the largest spare ones, each once and with its cold size. The scene wouldn't fit without unloading the last of them, and a spare file is only left if it does fit.
+- `plan` exits with 2, and prints no plan, if the recordings are refused. It also exits with 2 if it can't print. Otherwise its exit code is as in the table, given the plan's scenes and which recordings were found to be complete.
+
 **Adding up a reading.** Once the kernel's list of mappings has been parsed and accepted, each measured mapping counts once, in the total and in its own region. A region only reads as untouched if each of its measured mappings did.
 
 **The recorder's order.** A clear is written before it begins, and the flags are only read once it has succeeded. Until the stop, a window holds the latest reading, and is only written after the tester's input has been read again, and the marks from that have been written, once each and in order. Once the sweeps are over, a reading is only written as the last reading, and no error in taking it keeps the recording from getting its end. That a stop ends the sweeps is only tested.
@@ -88,7 +140,8 @@ Each clear also resets the game's soft-dirty bits, if the kernel has them. That 
 - **Following the game:** that it has one recorder, which goes on until its last thread ends.
 - **The recording file:** that it reads back, is never overwritten, and can be reported after a kill, a disk fault or a power cut.
 - **The report's other figures:** visits, times, loaded and unmeasured memory, the warnings about discarded windows, and the order of lists. All but the unmeasured memory are compared with a plain model on generated playtests.
-- **Printing** the figures. Whole reports are compared, as text and as JSON. The reasons for exit 3 are compared with a model.
-- **The real kernel:** test/live.py checks the amounts, and that busy memory never reads as untouched. test/threads.py ends a game's threads in turn. test/stop.py uses a file just before each kind of stop. test/large.py tries 60,000 mappings, and an hour's recording.
+- **The rest of a plan:** that every recording given is read, which ones are refused or complete, which window length is the longest, and how a root is spelled. The files to stream, the sizes of those never seen in use, and the order of scenes and of ties are compared with a plain model on generated playtests. Those are also shuffled, to check that the order of recordings changes no amount, verdict or list of files.
+- **Printing** the figures. Whole reports and plans are compared, as text and as JSON. `report`'s reasons for exit 3 are compared with a model.
+- **The real kernel:** test/live.py checks the amounts, and that busy memory never reads as untouched. test/threads.py ends a game's threads in turn. test/stop.py uses a file just before each kind of stop. test/large.py tries 60,000 mappings, and an hour's recording, for a report and a plan.
 
 Each reading in a recording is also checked as it's loaded: its regions have to add up to its total, and none may have more touched than loaded.
