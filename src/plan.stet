@@ -68,7 +68,6 @@ fn unload_until_it_fits(
       left[at] == plan_promises.loaded_without(window, unload)
     }
 
-    invariant count == 0 or not fits_without(scene.windows, [], limit)
     invariant count == 0 or not fits_without(scene.windows, unload[..count - 1], limit)
 
     if left.all(amount => amount <= limit) { break }
