@@ -1,8 +1,7 @@
 # Notes
 
 ## Open questions
-- Should a window that a mark cuts also keep a file from being unloaded from the scene that's entered? For now it only protects the scene in which it began, as with `report`'s warning. So a file that a scene only uses before its mark arrives can be spare there.
-- Should `plan` refuse a recording beside an earlier, shorter copy of itself? Their bytes differ, so for now they're pooled. The windows that they share then count twice toward `--min-windows`.
+- Is the "total" in a table's last row meant to be taken within one window? Adding up the rows that it hides would add separate windows, against rule 2 and SPEC.md. So it's the most that one valid window had in those regions together, under Loaded too. It can be less than the sum of the rows that a larger `--top` shows.
 
 ## Rules that must always hold
 1. A window that crosses a scene change counts toward no scene.
@@ -17,12 +16,15 @@
 10. I'm never told to unload a file from a scene where any tester's window, valid or discarded, saw it touched.
 11. A scene is only said to fit if it isn't undersampled, and each of its valid windows would have fitted without the files to unload.
 12. The order in which I give recordings changes no amount, verdict, list of files or exit code.
+13. Each of a scene's regions is in exactly one row of its table: its own, or the last.
+14. `--top` changes no verdict or exit code, and no amount in a region's own row.
 
 ## Other rules
 - `report`'s budget is about touched memory, with loaded memory shown beside it. `plan`'s `--memory` is about loaded memory.
 - Cold needs the region loaded in every valid window. So a file that only one level loads can be cold in that level, but not throughout.
 - A scene is short if it has fewer than three valid windows of the longest length, unless `--min-windows` says otherwise.
-- The scene that's entered gets no warning from the window before it.
+- The scene that's entered gets no warning from the window before it. In a plan too, a window that a mark cuts protects only the scene in which it began.
+- A table that leaves regions out ends with a row for them, such as `1,998 more regions`. It's last whatever its size, doesn't count toward `--top`, and is never labelled cold. It has `-` under a length if no valid window of that length had any of them.
 - Pages are counted by mapping. So they can count twice or be missed, as README.md lists, which are exceptions to rule 6 and can tip a verdict.
 - Recordings have no checksums.
 - A scene change happens when its line arrives. Naming the current scene again is a change too, and visits to scenes of the same name are pooled.
@@ -42,9 +44,9 @@
 - A thread's id stands for its process, and a game has ended when its last thread has.
 - A process can have one recorder at a time, whoever runs it. The lock is the empty folder /tmp/touched-PID, which is left there.
 - `plan` reads every recording even after an error, and prints a line for each that's at fault. One that differs from the first good one, or repeats an earlier one, is named along with that one.
-- Recordings have the same window lengths if their headers list the same ones, in any order. To have the same bytes, they have to match past a cut too.
+- Recordings have the same window lengths if their headers list the same ones, in any order. To have the same bytes, they have to match past a cut too, so a recording and a shorter copy of it are pooled.
 - A root is matched as written, by whole folder names, and needn't exist. It can be `/`, and can't be empty. Shared memory isn't a file even below a root.
 - A recording shows a file if any of its windows, valid or discarded, has it. So with `--root`, a recording that has no windows is an error.
 - Files that get the same name have their amounts added within each window.
-- An undersampled scene that's too big is `TOO BIG by` its Loaded less SIZE. Only the JSON says that it's undersampled.
+- An undersampled scene that's too big is over by its Loaded less SIZE. It reads `TOO BIG by 40.0 MiB, undersampled`, before any note of unmeasured memory.
 - In a plan's lists, a byte of a name that isn't UTF-8 sorts as that byte, and not as its escape.
