@@ -81,7 +81,7 @@ For the demo above, `touched plan play.jsonl --memory 64M --root "$PWD"` prints:
 - **Unload** lists spare files, largest first, until the scene fits. A file is spare if it's cold in the pooled scene, and no discarded window that began there saw it touched.
 - **Stream** lists up to five other files for a scene that's still too big. Each has its idle memory: the least of loaded less touched, in the valid windows that had it. Streaming doesn't lower After.
 - **Files never seen in use** are spare in some scene, and no window of any recording saw them touched.
-- **An undersampled scene** lists no files. It's too big, even if excused, when one of its valid windows touched more than `--memory`.
+- **An undersampled scene** lists no files. It's too big, even if excused, when one of its valid windows touched more than `--memory`. It then reads `TOO BIG by 40.0 MiB, undersampled`.
 
 A file goes by its whole path. With `--root`, only files below those folders are listed, each by its path below the longest that matches, so that different installs pool. Files that get the same name count as one, and all other memory still counts as loaded. Each recording has to show a file below some root.
 
@@ -106,7 +106,9 @@ A file goes by its whole path. With `--root`, only files below those folders are
 - **Some memory reads too high.** A huge page counts whole. A page that's mapped twice counts twice, in a cold size too, and so can one that the game moves with `mremap` during a reading. A file such as the C library can read as touched because another process used it.
 - **A machine that's short of memory reads too low,** since the kernel then clears the flags itself. So does a game whose flags another tool is clearing.
 - **A line that's lost from a recording may go unnoticed,** since there are no checksums. Without a mark's line, the window that it cut counts as valid, and its scene is pooled with the one before, so a short scene can pass. Without a reading's line, the only window that was over the budget can be gone, or a region's only touch, so a scene can pass or a file be called cold. A zero byte ends the recording at its line, and it then counts as cut short.
-- **A plan only knows what was played.** A room that no tester found may need a spare file. A recording and an earlier, shorter copy of it are taken for two testers' runs, so their shared windows count twice toward `--min-windows`.
+- **A plan only knows what was played.** A room that no tester found may need a spare file.
+- **In a plan, a window that a mark cuts protects only the scene in which it began.** So a file that a scene only uses before its mark arrives can be listed to unload there.
+- **`plan` pools a recording and a shorter copy of it.** Their bytes differ, so they're taken for two testers' runs, and their shared windows count twice toward `--min-windows`.
 
 Each clear also resets the game's soft-dirty bits, if the kernel has them. That costs the game a minor fault for each page that it then writes, and would confuse a tool such as CRIU.
 

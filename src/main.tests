@@ -1164,6 +1164,20 @@ test "files of the same name count as one, and an excused scene can be too big" 
   })
 }
 
+test "a short scene that's too big says so, before any note of unmeasured memory" {
+  movies: Regions = [("/game/movies.pak", 32, 0)]
+  menu = steady(3, movies + [("[heap]", 60, 10)])
+  loading = enter("loading") + steady(1, movies + [("[heap]", 108, 101)])
+  var on_gpu = in_mib(movies + [("[heap]", 120, 110)])
+  on_gpu.memory.add_unmeasured(16 * mib)
+  boss = enter("boss") + [:clear, :reading(on_gpu)]
+  with_game(() => {
+    write_file("run", recording_of(menu + loading + boss + [:end]))
+    expect run_command("plan run --memory 100M --allow-short loading")
+      == expected_plan("short-and-too-big.txt", 1)
+  })
+}
+
 test "recordings give the same plan in any order" {
   cold: Regions = [("[heap]", 50, 9), ("/b", 30, 0), ("/a", 30, 0), ("/secret", 40, 0)]
   found: Regions = [("[heap]", 40, 9), ("/a", 35, 0), ("/b", 30, 0), ("/secret", 40, 1)]

@@ -2,7 +2,7 @@
 import unicode
 import ./memory { Amount }
 import ./plan { File, Plan, ScenePlan }
-import ./text_report { indented, safe, size, unmeasured_note }
+import ./text_report { indented, safe, size, undersampled_note, unmeasured_note }
 
 fn verdict(scene: ScenePlan, limit: Amount) -> Text {
   match scene.verdict {
@@ -10,7 +10,7 @@ fn verdict(scene: ScenePlan, limit: Amount) -> Text {
     :fits_after_unloading => "fits after unloading"
     :too_big => {
       after = scene.after else panic("it takes a window to be too big")
-      "TOO BIG by {size(after - limit)}"
+      "TOO BIG by {size(after - limit)}{undersampled_note(scene.is_undersampled)}"
     }
     :unknown => "undersampled"
   }

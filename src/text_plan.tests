@@ -34,7 +34,7 @@ test "a plan lines up its columns, and escapes every name" {
     "",
     "Scene       Loaded     After  Verdict",
     `ca\x0ave  40.0 KiB  38.0 KiB  TOO BIG by 37.0 KiB (leaves out 3.0 KiB unmeasured)`,
-    "boss      40.0 KiB  40.0 KiB  TOO BIG by 39.0 KiB",
+    "boss      40.0 KiB  40.0 KiB  TOO BIG by 39.0 KiB, undersampled",
     "",
     "Files never seen in use:",
     `  2.0 KiB  a\x{8a}`,

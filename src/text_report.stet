@@ -21,6 +21,10 @@ fn seconds(ms: Millis) -> Text { "{(F64(ms) / 1000.0).to_fixed(1)}s" }
 
 pub fn indented(table_text: Str) -> Text { table_text.lines().map(line => "  {line}\n").join("") }
 
+pub fn undersampled_note(is_undersampled: Bool) -> Text {
+  if is_undersampled { ", undersampled" } else { "" }
+}
+
 pub fn unmeasured_note(amount: Amount) -> Text {
   if amount > 0 { " (leaves out {size(amount)} unmeasured)" } else { "" }
 }
@@ -29,7 +33,7 @@ fn verdict(scene: SceneFindings, budget: Amount) -> Text {
   match scene.verdict {
     :over_budget => {
       touched = scene.touched else panic("it takes a window to be over the budget")
-      "OVER by {size(touched - budget)}{if scene.is_undersampled { ", undersampled" } else { "" }}"
+      "OVER by {size(touched - budget)}{undersampled_note(scene.is_undersampled)}"
     }
     :within_budget => "within budget"
     :unknown => "undersampled"
