@@ -1,5 +1,6 @@
 // Sorts a recording's windows into its scenes. Visits to a scene of the same name are pooled.
 import ./history
+import ./ledger { Ledger }
 import ./memory { Amount, Snapshot }
 import ./recording { Damaged, Event, Header, Millis, Reading, What }
 import ./tally { Tally }
@@ -7,6 +8,7 @@ import ./timeline { Span, Timeline }
 
 pub type Scene {
   pub readonly tally: Tally = Tally.new(),
+  pub readonly ledger: Ledger = Ledger.new(),
   pub readonly visits: Size = 0,
   pub readonly played_ms: Millis = 0,
   pub readonly watched_ms: Millis = 0,  // the part of that which valid windows cover
@@ -77,6 +79,7 @@ pub fn Playtest.new(header: Header) -> Playtest {
 
 fn Scene.keep(edit self, window: Reading, span: Span, newly_watched_ms: Millis) {
   @tally.add(window)
+  @ledger.add(window)
   @watched_ms += newly_watched_ms
   @lasted_ms[window.window_ms] = max(@lasted_ms.get(window.window_ms) else 0, span.to - span.from)
   @unmeasured = max(@unmeasured, window.memory.unmeasured)
