@@ -1,6 +1,7 @@
 // Compares the findings with a model that works straight from the spec's words, on the whole list
 // of events.
 import ./recording { Event, Header, LastReading, Mark, Reading, What }
+import ./region_rows { Rows }
 import ./samples { window }
 
 type Place = menu | cave
@@ -114,6 +115,26 @@ fn check_scene(scene: SceneFindings, windows: [Reading], budget: Amount) {
   }
 }
 
+fn check_rows(rows: Rows, scene: SceneFindings, windows: [Reading], top: Int) {
+  expect rows.own == scene.regions.first_items(top)
+  expect (rows.rest is none) == (scene.regions.size <= top)
+  rest = rows.rest else return
+  var left_out = Set<Text>(), remainders = List<Reading>()
+  for whole in windows {
+    others = whole.memory.regions.filter((name, _) => rows.own.all(region => region.name != name))
+    if others.is_empty() { continue }
+    left_out.extend(others.keys())
+    (loaded, touched) = (others.values().sum(u => u.loaded), others.values().sum(u => u.touched))
+    remainders.push(window(whole.window_ms, [("rest", loaded, touched)]))
+  }
+
+  expect rest.count == left_out.size
+  expect rest.loaded == remainders.map(w => w.memory.total.loaded).max()
+  expect rest.curve == [100, 1000].map(
+    length => remainders.filter(w => w.window_ms == length).map(w => w.memory.total.touched).max()
+  )
+}
+
 fn check_coverage(scene: SceneFindings, windows: [Window], events: [What]) {
   marks = events.count(e => e == :mark(Mark { scene: scene.name }))
   expect scene.visits == marks + if scene.name == "menu" { 1 } else { 0 }
@@ -174,6 +195,10 @@ test "the findings match the model" (
     check_scene(scene, valid_readings(own), budget)
     check_coverage(scene, own, events)
     check_cold_list(scene.cold, own)
+    for top in 1..=3 {
+      rows = region_rows.split(scene, playtest.scenes[scene.name].ledger, top)
+      check_rows(rows, scene, valid_readings(own), top)
+    }
   }
 
   check_cold_list(findings.cold_files, all_windows)

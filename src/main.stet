@@ -159,7 +159,7 @@ fn report(file: cli.File, options: Report) -> u8 {
   output = if options.json {
     json.encode(found) + "\n"
   } else {
-    text_report.render(found, options.top)
+    text_report.render(found, loaded, options.top)
   }
 
   io.write_stdout(output) catch e {

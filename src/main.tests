@@ -749,12 +749,13 @@ fn visit(scene: Str, heap_mib: [Int]) -> List<What> {
   [What.mark(Mark { scene })] + sweeps(heap_mib)
 }
 
-// Only windows take time.
+// Only windows take time, and each begins at its sweep's clear.
 fn recording_of(events: [What], first_scene: Str = "menu", windows_ms: Lengths = [1000]) -> Text {
   header = Header { program: "game", pid: 7, windows_ms, first_scene }
-  var text = json.encode(header) + "\n", at_ms = 0
+  var text = json.encode(header) + "\n", at_ms = 0, cleared_ms = 0
   for what in events {
-    if what is :reading(reading) { at_ms += reading.window_ms }
+    if what is :clear { cleared_ms = at_ms }
+    if what is :reading(reading) { at_ms = cleared_ms + reading.window_ms }
     text += json.encode(Event { at_ms, what }) + "\n"
   }
 
@@ -924,8 +925,10 @@ test "a list shows 15 regions, unless --top says otherwise" {
     recorder = start_recording()
     wait(1.5s)
     finish(recorder)
-    expect run_command("report run -b 1M").stdout.ends_with("  and 5 more regions\n")
-    expect run_command("report run -b 1M --top 2").stdout.ends_with("  and 18 more regions\n")
+    expect run_command("report run -b 1M").stdout
+      .ends_with("\n  20.0 KiB  20.0 KiB   -  5 more regions\n")
+    expect run_command("report run -b 1M --top 2").stdout
+      .ends_with("\n  72.0 KiB  72.0 KiB   -  18 more regions\n")
   })
 }
 
@@ -1004,6 +1007,84 @@ fn steady(count: Size, regions: Regions) -> List<What> {
 }
 
 fn enter(scene: Str) -> List<What> { visit(scene, []) }
+
+fn two_length_sweeps(count: Size, short: Regions, long: Regions) -> List<What> {
+  var events = List<What>()
+  for _ in 0..count {
+    events += [:clear, :reading(in_mib(short, 100)), :reading(in_mib(long))]
+  }
+
+  events
+}
+
+fn forest_touching(heap: Int, level: Int, music: Int) -> Regions {
+  [
+    ("[heap]", 64, heap),
+    ("/game/movies.pak", 32, 0),
+    ("/game/level.pak", 16, level),
+    ("/game/music.pak", 8, music),
+  ]
+}
+
+fn forest_sweeps() -> List<What> {
+  two_length_sweeps(3, forest_touching(10, 2, 1), forest_touching(20, 6, 3))
+}
+
+test "a table ends with a row for any regions that it leaves out, and the JSON has none" {
+  (options, name) = each(
+    ("--top 1", "top-1.txt"),
+    ("--top 3", "top-3.txt"),
+    ("--top 4", "top-4.txt"),
+    ("--top 9223372036854775807", "top-4.txt"),
+    ("--top 1 --json", "top-1.json"),
+  )
+  with_game(() => {
+    expect report_on(recording_of(forest_sweeps() + [:end], "forest", [100, 1000]), options)
+      == CommandResult { exit_code: 0, stdout: expected_report(name) }
+  })
+}
+
+test "the last row stays last when it's the largest, and isn't labelled cold" {
+  files: Regions = [("/game/a.pak", 60, 0), ("/game/b.pak", 60, 0), ("/game/c.pak", 50, 0)]
+  with_game(() => {
+    expect report_on(recording_of(steady(3, files + [("[heap]", 64, 5)]) + [:end]), "--top 2")
+      == CommandResult { exit_code: 0, stdout: expected_report("cold-rest.txt") }
+  })
+}
+
+test "the last row goes by just its own scene's valid windows" {
+  var brief = in_mib(forest_touching(30, 12, 0)[..3], 100)
+  brief.memory.add("/game/music.pak", memory.Usage { loaded: 8 * mib, touched: mib / 2 })
+  crossed = in_mib(forest_touching(40, 16, 8) + [("/game/end.pak", 4, 4)])
+  loading = enter("loading") + [:clear, :reading(brief)]
+  events = forest_sweeps() + loading + enter("credits") + [:reading(crossed), :end]
+  with_game(() => {
+    expect report_on(recording_of(events, "forest", [100, 1000]), "--top 2")
+      == CommandResult { exit_code: 1, stdout: expected_report("short-rest.txt") }
+  })
+}
+
+test "the last row has no amount for a length whose windows had none of its regions" {
+  later: Regions = [("[heap]", 64, 20), ("/game/a.pak", 4, 4), ("/game/b.pak", 2, 1)]
+  events = two_length_sweeps(3, [("[heap]", 64, 10)], later) + [:end]
+  with_game(() => {
+    expect report_on(recording_of(events, "cave", [100, 1000]), "--top 1")
+      == CommandResult { exit_code: 0, stdout: expected_report("late-rest.txt") }
+  })
+}
+
+test "the last row doesn't add up regions that were loaded and touched in different windows" {
+  var events = List<What>()
+  for name in ["a", "b", "c"] {
+    events += steady(1, [("[heap]", 64, 5), ("/{name}.pak", 32, 30)])
+  }
+
+  with_game(() => {
+    outcome = report_on(recording_of(events + [:end]), "--top 1")
+    expect outcome.exit_code == 0
+    expect outcome.stdout.ends_with("[heap]\n  32.0 MiB  30.0 MiB  3 more regions\n")
+  })
+}
 
 test "a plan unloads the largest spare files, and stops once the scene fits" {
   movies: Regions = [("/game/movies.pak", 32, 0)]

@@ -3,8 +3,11 @@ import printf
 import system
 import unicode
 import ./findings { ColdRegion, Doubt, Findings, Point, SceneFindings }
+import ./ledger { Ledger }
 import ./memory { Amount }
+import ./playtest { Playtest }
 import ./recording { Millis }
+import ./region_rows
 
 const bar_width = 24
 const discarded_warning = "but touched in a discarded window"
@@ -116,28 +119,32 @@ fn cold_label(region: ColdRegion) -> Text {
   "{region.name} (cold{warning})"
 }
 
-fn region_table(scene: SceneFindings, top: Int) -> Text {
+fn region_row(loaded: Amount, curve: [Amount?], label: Str) -> List<Text> {
+  var row: List<Text> = [size(loaded)]
+  for touched in curve { row.push(size(touched)) }
+  row.push(safe(label))
+  row
+}
+
+fn region_table(scene: SceneFindings, amounts: Ledger, top: Int) -> Text {
   labels = Map.of(scene.cold, region => (region.name, cold_label(region)))
   var heading: List<Text> = ["Loaded"]
   for point in scene.curve { heading.push(length(point.window_ms)) }
   var rows: List<List<Text>> = [heading + ["Region"]]
-  for region in scene.regions.first_items(top) {
-    var row: List<Text> = [size(region.loaded)]
-    for touched in region.curve { row.push(size(touched)) }
-    row.push(safe(labels.get(region.name) else region.name))
-    rows.push(row)
+  shown = region_rows.split(scene, amounts, top)
+  for region in shown.own {
+    rows.push(region_row(region.loaded, region.curve, labels.get(region.name) else region.name))
   }
 
-  var text = indented(unicode.format_table(rows, List.filled(heading.size, unicode.Align.right)))
-  hidden = scene.regions.size - top
-  if hidden > 0 {
-    text += "  and {hidden.with_noun("more region", "more regions")}\n"
+  if shown.rest is some(rest) {
+    label = rest.count.with_noun("more region", "more regions")
+    rows.push(region_row(rest.loaded, rest.curve, label))
   }
 
-  text
+  indented(unicode.format_table(rows, List.filled(heading.size, unicode.Align.right)))
 }
 
-fn scene_section(scene: SceneFindings, found: Findings, top: Int) -> Text {
+fn scene_section(scene: SceneFindings, amounts: Ledger, found: Findings, top: Int) -> Text {
   var text = "== {safe(scene.name)}: {verdict(scene, found.budget)} ==\n"
   text += "Played for {seconds(scene.played_ms)} in {scene.visits.with_noun("visit", "visits")}. "
   text += "Valid windows cover {seconds(scene.watched_ms)}, "
@@ -150,11 +157,11 @@ fn scene_section(scene: SceneFindings, found: Findings, top: Int) -> Text {
   }
 
   loaded = scene.loaded else return text
-  "{text}\n{curve_table(scene.curve, loaded)}\n{region_table(scene, top)}"
+  "{text}\n{curve_table(scene.curve, loaded)}\n{region_table(scene, amounts, top)}"
 }
 
-// Each list of regions shows only the `top` largest.
-pub fn render(found: Findings, top: Int) -> Text {
+// Each list of regions shows only the `top` largest. `found` has to come from `played`.
+pub fn render(found: Findings, played: Playtest, top: Int) -> Text {
   require top >= 1
 
   var text = "Memory touched by {safe(found.program)}, against a budget of {size(found.budget)}\n"
@@ -163,7 +170,10 @@ pub fn render(found: Findings, top: Int) -> Text {
   }
 
   text += "\n{summary(found)}\n{cold_throughout(found, top)}"
-  for scene in found.scenes { text += "\n{scene_section(scene, found, top)}" }
+  for scene in found.scenes {
+    text += "\n{scene_section(scene, played.scenes[scene.name].ledger, found, top)}"
+  }
+
   text
 }
 

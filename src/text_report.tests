@@ -15,7 +15,7 @@ fn report(first_scene: Str, events: [(Millis, What)], top: Int) -> Text {
   var playtest =
     Playtest.new(Header { program: "game", pid: 7, windows_ms: [100, 1000], first_scene })
   for (at_ms, what) in events { playtest.add(Event { at_ms, what }) }
-  render(findings.judge(playtest, 500, 1), top)
+  render(findings.judge(playtest, 500, 1), playtest, top)
 }
 
 test "a report has the verdicts, the cold files and each scene's curves" {
@@ -62,7 +62,7 @@ test "a report has the verdicts, the cold files and each scene's curves" {
        800 B  100 B  400 B  [heap]
        300 B    0 B    0 B  /movie (cold)
         90 B    0 B    0 B  /fade (cold, but touched in a discarded window)
-      and 1 more region
+        10 B    0 B    0 B  1 more region
 
     == boss: OVER by 100 B, undersampled ==
     Played for 0.2s in 1 visit. Valid windows cover 0.1s, with 0 discarded.
@@ -76,7 +76,7 @@ test "a report has the verdicts, the cold files and each scene's curves" {
        800 B  600 B   -  [heap]
        300 B    0 B   -  /movie
         90 B    0 B   -  /fade
-      and 1 more region
+        10 B    0 B   -  1 more region
 
     == exit: undersampled ==
     Played for 0.0s in 1 visit. Valid windows cover 0.0s, with 0 discarded.
@@ -101,4 +101,11 @@ test "a recording with no windows says that it's too short, and not that nothing
 test "names can't control the terminal" {
   hostile = window(1000, [("/a\u{1b}[2J", 10, 0)])
   expect not report("b\u{1b}[2J", [(0, :clear), (1000, :reading(hostile))], 3).has(0x1b)
+}
+
+test "the last row's count has commas" {
+  names = List.filled_by(2000, n => "/{n}.pak")
+  crowded = window(1000, names.map(name => (name[..], 1024, 512)))
+  expect report("menu", [(0, :clear), (1000, :reading(crowded))], 2)
+    .ends_with("\n  2.0 MiB      -  999.0 KiB  1,998 more regions\n")
 }
