@@ -180,8 +180,8 @@ test "the findings match the model" (
     events.push(:last_reading(LastReading { memory: seen }))
   }
 
-  var playtest =
-    Playtest.new(Header { program: "game", pid: 7, windows_ms: [100, 1000], first_scene: "menu" })
+  header = Header { program: "game", pid: 7, windows_ms: [100, 1000], first_scene: "menu" }
+  var playtest = Playtest.new(header, has_ledgers: true)
   for at, what in events { playtest.add(Event { at_ms: time_of(at), what }) }
   budget = Int(limit) % 11 * 5
   findings = judge(playtest, budget, 2)

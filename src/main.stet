@@ -148,7 +148,7 @@ fn report(file: cli.File, options: Report) -> u8 {
         }
   }
 
-  loaded = Playtest.load(file.path()) catch e {
+  loaded = Playtest.load(file.path(), has_ledgers: not options.json) catch e {
     return report_error(match e {
       playtest.BadLine(bad) => "{file.text()}: line {bad.line_number}: {bad.reason}"
       io.Error(failure) => failure.unquoted()

@@ -8,7 +8,7 @@ import ./timeline { Span, Timeline }
 
 pub type Scene {
   pub readonly tally: Tally = Tally.new(),
-  pub readonly ledger: Ledger = Ledger.new(),
+  pub readonly ledger: Ledger = Ledger.new(),  // empty unless the playtest has ledgers
   pub readonly visits: Size = 0,
   pub readonly played_ms: Millis = 0,
   pub readonly watched_ms: Millis = 0,  // the part of that which valid windows cover
@@ -23,6 +23,7 @@ pub type Scene {
 
 pub type Playtest {
   pub readonly header: Header,
+  pub readonly has_ledgers: Bool,  // They grow with the recording, and only tables need them.
   pub readonly timeline: Timeline,
   pub readonly scenes: Map<Text, Scene> = Map(),
   pub readonly whole: Tally = Tally.new(),
@@ -66,20 +67,20 @@ spec fn Playtest.has_added(self, before: Playtest, scene: Text, window: Reading)
     }
 }
 
-pub fn Playtest.new(header: Header) -> Playtest {
+pub fn Playtest.new(header: Header, has_ledgers: Bool = false) -> Playtest {
+  claim result.has_ledgers == has_ledgers
   claim result.header == header and result.events.is_empty()
   claim result.timeline.scene == header.first_scene and result.timeline.now == 0
   claim not result.has_ended and not result.timeline.was_cleared()
   claim result.whole.windows.is_empty() and every name: Text { result.windows_of(name).is_empty() }
 
-  var playtest = Playtest { header, timeline: Timeline.new(header.first_scene) }
+  var playtest = Playtest { header, has_ledgers, timeline: Timeline.new(header.first_scene) }
   playtest.scenes[header.first_scene] = Scene { visits: 1 }
   playtest
 }
 
 fn Scene.keep(edit self, window: Reading, span: Span, newly_watched_ms: Millis) {
   @tally.add(window)
-  @ledger.add(window)
   @watched_ms += newly_watched_ms
   @lasted_ms[window.window_ms] = max(@lasted_ms.get(window.window_ms) else 0, span.to - span.from)
   @unmeasured = max(@unmeasured, window.memory.unmeasured)
@@ -117,7 +118,7 @@ fn Playtest.watch(edit self, window_ms: Millis, span: Span) -> Millis {
 }
 
 pub fn Playtest.add(edit self, event: Event) {
-  claim @header == old @header
+  claim @header == old @header and @has_ledgers == old @has_ledgers
   claim if succeeds { identical(@events, old @events + [event.what]) }
 
   // It only refuses an event that no recorder writes.
@@ -170,6 +171,7 @@ pub fn Playtest.add(edit self, event: Event) {
       if span.is_valid {
         newly_watched_ms = @watch(window.window_ms, span)
         @scenes[span.scene].keep(window, span, newly_watched_ms)
+        if @has_ledgers { @scenes[span.scene].ledger.add(window) }
         @whole.add(window)
       } else {
         @scenes[span.scene].discard(window.memory)
@@ -186,7 +188,7 @@ pub data BadLine { line_number: Size, reason: Text }
 
 pub fn BadLine.message(self, file: Str) -> Text { "{file}: line {@line_number}: {@reason}" }
 
-pub fn Playtest.load(path: Path) -> Playtest {
+pub fn Playtest.load(path: Path, has_ledgers: Bool = false) -> Playtest {
   // It's made of the file's header and all of its events, in order.
   claim before Playtest.add(_, event) {
     last recording.Reader.next_event returned some(next) and identical(next, event)
@@ -203,7 +205,7 @@ pub fn Playtest.load(path: Path) -> Playtest {
 
   var reader = recording.Reader.open(path)
   {
-    var playtest = Playtest.new(reader.header())
+    var playtest = Playtest.new(reader.header(), has_ledgers)
     while reader.next_event() is some(event) {
       invariant recording.Reader.next_event.calls.size == playtest.events.size
 

@@ -162,7 +162,7 @@ fn scene_section(scene: SceneFindings, amounts: Ledger, found: Findings, top: In
 
 // Each list of regions shows only the `top` largest. `found` has to come from `played`.
 pub fn render(found: Findings, played: Playtest, top: Int) -> Text {
-  require top >= 1
+  require top >= 1, played.has_ledgers
 
   var text = "Memory touched by {safe(found.program)}, against a budget of {size(found.budget)}\n"
   if not found.is_complete {

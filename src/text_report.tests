@@ -12,8 +12,8 @@ fn reading(window_ms: Millis, heap: Int, fade: Int = 0) -> Reading {
 }
 
 fn report(first_scene: Str, events: [(Millis, What)], top: Int) -> Text {
-  var playtest =
-    Playtest.new(Header { program: "game", pid: 7, windows_ms: [100, 1000], first_scene })
+  header = Header { program: "game", pid: 7, windows_ms: [100, 1000], first_scene }
+  var playtest = Playtest.new(header, has_ledgers: true)
   for (at_ms, what) in events { playtest.add(Event { at_ms, what }) }
   render(findings.judge(playtest, 500, 1), playtest, top)
 }

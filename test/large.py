@@ -11,9 +11,9 @@ from pathlib import Path
 PROGRAM = os.environ["PROGRAM"]
 
 
-def report(path, *options, exit_code=0):
+def report(path, *options, exit_code=0, piped=""):
     command = [PROGRAM, "report", path, "-b", "1G", *options]
-    done = subprocess.run(command, stdout=subprocess.PIPE, text=True)
+    done = subprocess.run(command, stdout=subprocess.PIPE, text=True, input=piped)
     assert done.returncode == exit_code, done.returncode
     return done.stdout
 
@@ -63,6 +63,10 @@ with open("long", "w") as out:
 found = json.loads(report("long", "--json", exit_code=3))  # It has no end.
 assert len(found["cold_files"]) == 750
 assert [scene["touched"] for scene in found["scenes"]] == [750 * 4096] * 30
+
+# A table's last row can't depend on reading the recording twice.
+text = report("/dev/stdin", exit_code=3, piped=Path("long").read_text())
+assert text.count("  11.6 MiB" + "  2.9 MiB" * 5 + "  1,485 more regions\n") == 30
 
 # A second tester's recording comes through a pipe, which can only be read once.
 moved = Path("long").read_bytes().replace(b"/game/", b"/qa/")
