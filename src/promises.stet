@@ -158,3 +158,41 @@ pub spec fn are_right_regions(regions: [Region], windows: [Reading], lengths: [M
       }
     }
 }
+
+pub spec fn has_any(window: Reading, names: [Text]) -> Bool {
+  any name in names { window.memory.regions.has(name) }
+}
+
+pub spec fn loaded_in(window: Reading, names: [Text]) -> Int {
+  names.sum(name => window.memory.usage_of(name).loaded)
+}
+
+pub spec fn touched_in(window: Reading, names: [Text]) -> Int {
+  names.sum(name => window.memory.usage_of(name).touched)
+}
+
+// A total for several regions is one that a single window had, and no window had more.
+pub spec fn is_most_loaded_in(most: Amount, windows: [Reading], names: [Text]) -> Bool {
+  (every window in windows { loaded_in(window, names) <= most })
+    and (most == 0 or any window in windows { loaded_in(window, names) == most })
+}
+
+pub spec fn is_most_touched_in(
+  amount: Amount?,
+  windows: [Reading],
+  length_ms: Millis,
+  names: [Text],
+) -> Bool {
+  (every window in windows {
+    if window.window_ms == length_ms and has_any(window, names) {
+      amount is some(most) and touched_in(window, names) <= most
+    }
+  })
+    and if amount is some(most) {
+      any window in windows {
+        window.window_ms == length_ms
+          and has_any(window, names)
+          and touched_in(window, names) == most
+      }
+    }
+}
