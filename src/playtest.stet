@@ -48,6 +48,9 @@ pub type Playtest {
     }
   }
   claim identical(@whole.windows, history.valid_windows(@events))
+  claim if @has_ledgers {
+    every _, scene in @scenes { identical(scene.ledger.windows, scene.tally.windows) }
+  }
 
 spec fn Playtest.windows_of(self, name: Text) -> [Reading] {
   if @scenes.get(name) is some(scene) { scene.tally.windows } else { [] }

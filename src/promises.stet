@@ -2,7 +2,7 @@
 import ./curve { Sample }
 import ./findings { ColdRegion, Region, SceneFindings }
 import ./history { valid_windows, valid_windows_in }
-import ./memory { Amount }
+import ./memory { Amount, Usage }
 import ./playtest { Playtest }
 import ./recording { Millis, Reading }
 import ./tally { MinWindows, Sampling, Tally, is_least_loaded, shows_untouched }
@@ -147,11 +147,18 @@ pub spec fn has_right_curve(scene: SceneFindings, windows: [Reading], lengths: [
   }
 }
 
+pub spec fn are_distinct(names: [Text]) -> Bool {
+  every i in 0..names.size {
+    every j in 0..i { names[i] != names[j] }
+  }
+}
+
 pub spec fn are_right_regions(regions: [Region], windows: [Reading], lengths: [Millis]) -> Bool {
   (every name: Text {
     (any region in regions { region.name == name })
       == any window in windows { window.memory.regions.has(name) }
   })
+    and are_distinct(regions.map(region => region.name))
     and every region in regions {
       region.curve.size == lengths.size and every at, amount in region.curve {
         is_most_seen(amount, windows, lengths[at], region.name)
@@ -195,4 +202,23 @@ pub spec fn is_most_touched_in(
           and touched_in(window, names) == most
       }
     }
+}
+
+// `entries` is what's left of the window's regions, as each name's is taken out in turn.
+proof fn part_of_total(entries: [MapEntry<Text, Usage>], window: Reading, names: [Text]) {
+  require are_distinct(names), are_distinct(entries.map(entry => entry.key))
+  require every name in names { map_get(entries, name) == window.memory.regions.get(name) }
+  claim touched_in(window, names) <= entries.sum(entry => entry.value.touched)
+
+  if names.last() is some(last) {
+    map_sum_without(entries, last, entry => entry.value.touched)
+    part_of_total(map_without_key(entries, last), window, names[..names.size - 1])
+  }
+}
+
+pub proof fn touched_within_total(window: Reading, names: [Text]) {
+  require are_distinct(names)
+  claim touched_in(window, names) <= window.memory.total.touched
+
+  part_of_total(window.memory.regions.entry_list(), window, names)
 }

@@ -3,6 +3,7 @@ import printf
 import system
 import unicode
 import ./findings { ColdRegion, Doubt, Findings, Point, SceneFindings }
+import ./history
 import ./ledger { Ledger }
 import ./memory { Amount }
 import ./playtest { Playtest }
@@ -163,6 +164,12 @@ fn scene_section(scene: SceneFindings, amounts: Ledger, found: Findings, top: In
 // Each list of regions shows only the `top` largest. `found` has to come from `played`.
 pub fn render(found: Findings, played: Playtest, top: Int) -> Text {
   require top >= 1, played.has_ledgers
+
+  // A table's last row is made from just its own scene's valid windows.
+  claim before region_rows.split(scene, amounts, own_rows) {
+    valid = history.valid_windows_in(played.header.first_scene, played.events, scene.name)
+    found.scenes.has(scene) and identical(amounts.windows, valid) and own_rows == top
+  }
 
   var text = "Memory touched by {safe(found.program)}, against a budget of {size(found.budget)}\n"
   if not found.is_complete {
