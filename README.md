@@ -51,6 +51,14 @@ Its report begins like this:
 
 Each scene then has its curve, and a row for each region. An amount is the most that any one valid window of that length touched. `Lasted` is the longest that such a window took, with the time to clear and read the flags, which is about 100 ms for a game of 8 GiB.
 
+If `--top` leaves regions out of a scene's table, a last row gives their total:
+
+      Loaded     100ms        1s  Region
+    64.0 MiB  10.0 MiB  20.0 MiB  [heap]
+    56.0 MiB   3.0 MiB   9.0 MiB  3 more regions
+
+Each of its amounts is the most that one valid window had in those regions together, or `-` if no valid window of that length had any of them. **That can be less than the sum of their own rows,** since regions peak in different windows, and windows are never added up. To work it out, a text report keeps every change in each region's amounts. For an hour of 1,500 regions, it needs from 35 MB of memory to about 120 MB, if they all change in every window.
+
 ## Planning
     touched plan ann.jsonl bo.jsonl --memory 4.5G --root /opt/game --root /opt/qa/build
 
@@ -118,6 +126,8 @@ Each clear also resets the game's soft-dirty bits, if the kernel has them. That 
 - A window counts once, toward the scene being played, unless a change was marked after its flags were cleared. Then it's in no scene's curves, verdict or cold regions.
 - What's recorded as the last reading is never a valid window, so it changes no touched amount, verdict or cold list.
 - Each touched amount, for a scene or a region, is one that a single valid window saw, and no valid window of that length saw more.
+- Each of a scene's regions is in exactly one row of its table: its own, or the last. `--top` changes no verdict or exit code, and no amount in a region's own row. Laying those rows out as text is only tested.
+- Each amount in the last row is the most that one of the scene's valid windows had in those regions together. It never shows more touched than the whole game touched in one window.
 - A scene is over budget exactly when one of its valid windows touched more than the budget.
 - `report` exits with 2 if it can't load the recording or print. Otherwise it exits with 1 if any valid window is over the budget. If none is, it exits with 0 when the recording is complete, some scene isn't undersampled, and each one that is has been excused. In every other case it exits with 3.
 - A scene is undersampled exactly when it has too few valid windows of the longest length. It's then never within budget, and has nothing cold.
@@ -141,7 +151,7 @@ Each clear also resets the game's soft-dirty bits, if the kernel has them. That 
 - **Parsing:** the command line and its defaults, marks, and the kernel's text, including which mappings can be measured and which regions are files. Generated tests check that an unnamed scene is always new, and that no page counts twice when mappings split and merge as they're listed.
 - **Following the game:** that it has one recorder, which goes on until its last thread ends.
 - **The recording file:** that it reads back, is never overwritten, and can be reported after a kill, a disk fault or a power cut.
-- **The report's other figures:** visits, times, loaded and unmeasured memory, the warnings about discarded windows, and the order of lists. All but the unmeasured memory are compared with a plain model on generated playtests.
+- **The report's other figures:** visits, times, what a scene or a region had loaded, unmeasured memory, the warnings about discarded windows, and the order of lists. All but the unmeasured memory are compared with a plain model on generated playtests.
 - **The rest of a plan:** that every recording given is read, which ones are refused or complete, which window length is the longest, and how a root is spelled. The files to stream, the sizes of those never seen in use, and the order of scenes and of ties are compared with a plain model on generated playtests. Those are also shuffled, to check that the order of recordings changes no amount, verdict or list of files.
 - **Printing** the figures. Whole reports and plans are compared, as text and as JSON. `report`'s reasons for exit 3 are compared with a model.
 - **The real kernel:** test/live.py checks the amounts, and that busy memory never reads as untouched. test/threads.py ends a game's threads in turn. test/stop.py uses a file just before each kind of stop. test/large.py tries 60,000 mappings, and an hour's recording, for a report and a plan.
