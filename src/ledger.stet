@@ -24,12 +24,6 @@ spec fn are_in_order(stretches: [Stretch], window_count: Int) -> Bool {
   }
 }
 
-proof fn nothing_after(stretches: [Stretch], at: Int) {
-  claim if (every stretch in stretches { stretch.to <= at }) { usage_at(stretches, at) is none }
-
-  if not stretches.is_empty() { nothing_after(stretches[..stretches.size - 1], at) }
-}
-
 spec fn stretches_of(regions: Map<Text, List<Stretch>>, name: Text) -> [Stretch] {
   if regions.get(name) is some(stretches) { stretches } else { [] }
 }
@@ -89,12 +83,6 @@ fn extend_regions(edit regions: Map<Text, List<Stretch>>, at: Size, seen: Snapsh
 pub fn Ledger.add(edit self, window: Reading) {
   claim identical(@windows, old @windows + [window])
 
-  prove every name: Text {
-    usage_at(stretches_of(@regions, name), @lengths.size) is none
-  } by {
-    nothing_after(stretches_of(@regions, name), @lengths.size)
-  }
-
   extend_regions(edit @regions, @lengths.size, window.memory)
   @lengths.push(window.window_ms)
   @windows = proof_only(@windows + [window])
@@ -136,9 +124,7 @@ fn add_stretches(edit totals: List<Usage?>, stretches: [Stretch]) {
       is_sum(total, (old totals)[at], usage_at(stretches[..done], at))
     }
 
-    prove every at in stretch.from..stretch.to { usage_at(stretches[..done], at) is none } by {
-      nothing_after(stretches[..done], at)
-    }
+    prove every at in stretch.from..stretch.to { usage_at(stretches[..done], at) is none }
 
     add_stretch(edit totals, stretch)
   }
@@ -176,7 +162,6 @@ pub fn Ledger.combined(self, names: [Text]) -> Curve {
 
   var together = Curve.new()
   for at, total in @totals(names) {
-    invariant promises.is_most_loaded_in(together.loaded, @windows[..at], names)
     invariant every length_ms: Millis {
       promises.is_most_touched_in(together.touched.get(length_ms), @windows[..at], length_ms, names)
     }

@@ -211,6 +211,7 @@ proof fn part_of_total(entries: [MapEntry<Text, Usage>], window: Reading, names:
   claim touched_in(window, names) <= entries.sum(entry => entry.value.touched)
 
   if names.last() is some(last) {
+    // Taking a region out lowers the sum by just its own amount.
     map_sum_without(entries, last, entry => entry.value.touched)
     part_of_total(map_without_key(entries, last), window, names[..names.size - 1])
   }
