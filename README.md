@@ -121,30 +121,36 @@ A file goes by its whole path. With `--root`, only files below those folders are
 Each clear also resets the game's soft-dirty bits, if the kernel has them. That costs the game a minor fault for each page that it then writes, and would confuse a tool such as CRIU.
 
 ## What's proved
+The proofs are about what the windows saw, so all of "What it can't see" still applies. A window is *valid* if no scene change was marked between its clear and its reading, and it isn't the last reading. Any other is *discarded*.
+
 **The report's figures,** for any events that a recorder could write. src/history.stet says what the events mean, and src/promises.stet what the report has to say.
 - A report is made from every event that's read from the recording, in order. Play begins in the header's first scene, and just the scenes that were played are reported.
-- A window counts once, toward the scene being played, unless a change was marked after its flags were cleared. Then it's in no scene's curves, verdict or cold regions.
-- What's recorded as the last reading is never a valid window, so it changes no touched amount, verdict or cold list.
+- A valid window counts once, toward the scene being played. A discarded one, such as the last reading, changes no touched amount, verdict or cold list.
 - Each touched amount, for a scene or a region, is one that a single valid window saw, and no valid window of that length saw more.
 - Each of a scene's regions is in exactly one row of its table: its own, or the last. `--top` changes no verdict or exit code, and no amount in a region's own row. Laying those rows out as text is only tested.
 - Each amount in the last row is the most that one of the scene's valid windows had in those regions together. It never shows more touched than the whole game touched in one window.
 - A scene is over budget exactly when one of its valid windows touched more than the budget.
 - `report` exits with 2 if it can't load the recording or print. Otherwise it exits with 1 if any valid window is over the budget. If none is, it exits with 0 when the recording is complete, some scene isn't undersampled, and each one that is has been excused. In every other case it exits with 3.
 - A scene is undersampled exactly when it has too few valid windows of the longest length. It's then never within budget, and has nothing cold.
-- Otherwise a region is cold exactly when every valid window had it loaded and untouched. The same goes for the whole recording.
+- In any other scene, a region is cold exactly when every valid window had it loaded and untouched. What's cold throughout follows the same rules, over all of the recording's valid windows.
 - A cold region is in its list once, with the least that any of those windows read as loaded.
 
-**A plan's figures,** for the events that were pooled. src/plan_promises.stet says what a plan has to say.
+**A plan's figures,** for the events that were pooled. src/plan_promises.stet says what a plan has to say. A file here is a name in the plan, so a touch in another install only protects it if `--root` gives both the same name. These rules hold for whatever memory and number of windows the planner is given. That it's given your `--memory` and `--min-windows` is only tested.
 - Reading a recording pools each of its events, in order, after a mark of its first scene. Giving files their names in the plan changes no window's totals, adds up what's loaded under one name, and hides no touch.
 - No file is unloaded from a scene if a window that began there, valid or discarded, saw it touched. No window at all saw a touch of a file that's listed as never seen in use.
 - A scene is said to fit exactly when it isn't undersampled, and each of its valid windows would have fitted without the files to unload. An undersampled one is too big exactly when a valid window touched more than the memory.
 - Loaded and After are each the most that one valid window had, with and without those files.
-- The files to unload are the largest spare ones, each once and with its cold size. The scene wouldn't fit without unloading the last of them, and a spare file is only left if it does fit.
+- The files to unload are the largest spare ones, each once and with its cold size. The list stops as soon as the scene fits, or when no spare file is left.
 - `plan` exits with 2, and prints no plan, if the recordings are refused. It also exits with 2 if it can't print. Otherwise its exit code is as in the table, given the plan's scenes and which recordings were found to be complete.
 
 **Adding up a reading.** Once the kernel's list of mappings has been parsed and accepted, each measured mapping counts once, in the total and in its own region. A region only reads as untouched if each of its measured mappings did.
 
-**The recorder's order.** A clear is written before it begins, and the flags are only read once it has succeeded. Until the stop, a window holds the latest reading, and is only written after the tester's input has been read again, and the marks from that have been written, once each and in order. Once the sweeps are over, a reading is only written as the last reading, and no error in taking it keeps the recording from getting its end. That a stop ends the sweeps is only tested.
+**The recorder's order.** It measures in *sweeps*: one clear, and then a reading at each window length.
+- A sweep's clear is written before it begins, and the flags are only read once it has succeeded.
+- Each window that a sweep writes holds the latest reading. Before it's written, the tester's input is read again, and the marks from that are written, once each and in order.
+- Once the sweeps are over, a reading is only written as the last reading. The recording then gets its end even if that reading fails.
+
+It isn't proved that every stop ends a recording in that way, or that every window is read. Closing the terminal usually leaves the recording cut short, and a window that a mark cuts can go unread, so that it gives no warning and protects no file. REVIEWS.md has both.
 
 ## What's only tested
 - **Timing:** that a mark which has arrived is seen by that read, that no valid window follows a signal, that the open window is read once more or given up promptly, and that each window is read, and has its length. A simulated machine tries a mark, a signal and the game's exit at each millisecond of two sweeps, a touch and a stop at each millisecond of one, and generated scene changes among slow clears and stalled reads.
