@@ -43,3 +43,54 @@ Other answers that could mislead:
 8. **A copy counts as a second tester.** A shorter copy is settled, and at least exits with 3. But a copy with CRLF line ends is pooled too, and turned undersampled scenes into `fits`, with exit code 0.
 9. **A lost line.** Without the line that marks `loading`, `report -b 1G` on the demo exits with 0 in place of 3.
 10. **A file that's mapped twice.** One of 16 MiB is listed as `unload 32.0 MiB`, and counts twice in Loaded.
+
+## 2027-01-08, of d4a244e
+The code is the same as in the review above, so its three bugs are still open. Here are five more, numbered on from those. I looked where it didn't, and mostly at the recorder.
+
+### What I tried
+- **What a game can do:** `madvise` hints, `msync`, io_uring, a page that stays in the TLB, `exec`, `vfork`, short-lived threads, a launcher script, and mappings that only look like files.
+- **Stopping:** `timeout`, `nohup`, pairs of signals, a second Ctrl-C on a large game, suspending the recorder, closed or full standard streams, and no `dd`.
+- **Marks:** 20,000 lines, split at random bytes among windows of 1ms and 7ms. All were recorded, in order. Also names that have control characters or aren't UTF-8.
+- **The recording:** cut at each of 1,305 bytes, and reported, moved, replaced or removed while it was being made.
+- **Size:** 2,000 recordings in a plan, 500 window lengths, and 50,000 files with 201 roots. Each took under a second.
+
+### Bugs
+**4. Memory that the game keeps using can be called cold, with no warning.**
+- Input: a game maps a 16 MiB level.pak. Every 16 ms it reads each page, and then calls `madvise(MADV_COLD)` on it, a hint that frees nothing. Record for 3.6s with `-w 1s`.
+- Right answer: NOTES.md's rule 6 says that it doesn't read as untouched. So the scene is over a budget of 10M, and level.pak isn't unloaded. README.md's exceptions are for freed memory, a machine that's short of memory, and another tool, and this is none of those.
+- What it did: `report -b 10M` said `within budget`, listed level.pak as cold throughout, and exited with 0. `plan --memory 10M` said `unload 16.0 MiB level.pak`, called it never seen in use, and exited with 0.
+- Another input: a game keeps reading from disk into a 64 MiB buffer that's registered with io_uring (`IORING_OP_READ_FIXED`, with `O_DIRECT`), and doesn't read the buffer itself. That was called cold throughout, and not shown as unmeasured.
+- The kernel's flags show neither use, so the owner may prefer to make these stated limits.
+
+**5. A second Ctrl-C can kill the recorder of a large game, and lose the recording's end.**
+- Input: a game has 12 GiB and 60,000 mappings, so that its list takes about 0.25s to read. Record with `-w 1s`. It first reads a 24 MiB boss.pak in the second window. Send SIGINT as that window's reading begins, and again 0.25s later.
+- Right answer: NOTES.md says that the reading is taken again as the last one, and a further Ctrl-C is ignored. So the recording is complete, and boss.pak gets a warning and isn't unloaded. One SIGINT gave that in 8 of 8 tries.
+- What it did: in 8 of 8 tries, SIGINT killed `record`, with no message, and the recording stops at a `clear`. With `--min-windows 1`, `report -b 1G` exits with 3, as cut short, and calls boss.pak cold with no warning. `plan --memory 1G` unloads it.
+- With the default windows, and two SIGINTs 0.21s apart at a random moment in the first 2 seconds, it was killed in 5 of 40 tries. I saw none in 100 tries on games that had only the memory or only the mappings.
+
+**6. A game that's still running can be taken to have ended.**
+- Input: a game's first thread calls `pthread_exit`. From then on, each thread sleeps for 4 ms, starts the next, and exits, so one is always running. Record with `-w 100ms`.
+- Right answer: NOTES.md says that a game has ended when its last thread has, so recording goes on.
+- What it did: in 3 of 20 tries of 2 seconds, `record` said `the game has ended`, and exited with 0. The recording counts as complete: one that was meant to last 3s has 0.4s, and `report -b 1G` exits with 0. With threads of 1 ms, 17 of 20 tries were refused, as `isn't running`. I saw none in 10 tries with threads of 16 ms.
+- It also happened in 1 of 10 tries with `-w 1ms`, on a game that calls `execv` from a second thread every 20 ms. Few real games would do either.
+
+**7. `plan` pools different programs whose names begin alike.**
+- Input: record `SpaceAdventure-client` and `SpaceAdventure-server`, and give both recordings to `plan --memory 1G`.
+- Right answer: exit code 2, since README.md says that the recordings need the same program.
+- What it did: it printed `Plan for SpaceAdventure-`, pooled their scenes, and exited with 0.
+
+**8. Shared memory can be listed as a file to unload.**
+- Input: a game maps 8 MiB of a temporary file, wayland-shared-Ab12Cd, with `MAP_SHARED`, and unlinks it before recording starts, which is an old way to share memory. It also maps 1 MiB from `memfd_secret`. It uses neither afterwards.
+- Right answer: NOTES.md says that shared memory is listed as other memory, and not as a file. There's no file called /secretmem at all.
+- What it did: both are under `Files cold throughout`. Without `--root`, `plan --memory 1M` lists both as never seen in use, and says `unload 1.0 MiB /secretmem`, and the same of the other.
+
+### For the owner to decide
+These go on from the ten above. I tried each, and none breaks a stated rule.
+
+11. **Memory that's given back with `MADV_FREE`.** A game wrote 64 MiB and gave it back, about ten times a second, as some allocators do. It stayed loaded, but read as 68 KiB touched, and passed a budget of 10M with exit code 0. README.md only says that freed memory is missed, and this still shows as loaded.
+12. **A launcher's PID.** With a `run.sh` that starts the game and waits, the shell was measured, and passed a budget of 5M with exit code 0. The game touches 11.2 MiB. Only the report's title shows it. Should `record` warn of a child that's much larger?
+13. **A file that's renamed during play.** boss.pak was cold in the first scene, became boss.pak.old, and was then read all the time. The plan called boss.pak never seen in use, and exited with 0.
+14. **`--top` can hide a warning.** With 15 larger cold files, one that the last reading saw touched is in `and another 24.0 MiB` and in `Cold here`, and the text has no warning anywhere.
+15. **A suspended recorder.** After it was stopped for 5 seconds, a window of 1s that lasted 5.47s was valid. It turned 11.2 MiB, within a budget of 20M, into `OVER by 35.2 MiB`. Only `Lasted` shows why.
+16. **A recording that's removed or replaced during play.** `record` goes on, and only says so at the stop, with exit code 2, when the play since is lost. Its message has advice for programmers, such as `remove it with Disk.unlink`. Moving the recording does no harm.
+17. **The lock's folder is removed during play.** A second recorder was then let in, and the first one read 2.2 MiB in place of 11.2 MiB, which was within a budget of 5M. Neither said anything.
