@@ -201,6 +201,22 @@ test "a list that keeps overlapping doesn't hold up marks, or the end" {
   })
 }
 
+test "a window that a mark cuts protects a file, though the list overlaps at first" {
+  with_game(() => {
+    recorder = start_command("record 7 -o run -w 50ms -w 1s")
+    wait(3.5s)
+    set_overlapping()
+    recorder.type_text("cave\n")
+    wait(50ms)
+    set_touched(1024, movie_kib: 2048)
+    wait(500ms)
+    finish(recorder)
+    expect not run_command("plan run --memory 4M").stdout.contains("unload  2.0 MiB  /movie")
+    expect run_command("report run -b 1M").stdout
+      .contains("2.0 MiB  /movie  but touched in a discarded window\n")
+  })
+}
+
 test "a mark is written before the window that it cuts, and a new sweep begins" {
   with_game(() => {
     recorder = start_recording()
