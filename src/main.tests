@@ -387,6 +387,49 @@ test "however marks fall among slow clears and reads, no window counts for the w
   })
 }
 
+type Hitch = overlap | stalled_read | slow_clear
+
+fn begin_hitch(hitch: Hitch) {
+  match hitch {
+    :overlap => set_overlapping()
+    :stalled_read => scenarios.set_disk_fault(:stalled("/proc/7/smaps"), optional: true)
+    :slow_clear => set_clear_time(100ms)
+  }
+}
+
+fn end_hitches() {
+  scenarios.set_disk_fault(:ok)
+  set_touched(1024)
+  set_clear_time(0ms)
+}
+
+// Each is a hitch, how long it lasts before a mark, and how long after.
+type HitchedMarks = List<(Hitch, Pause, Pause)> where it.size <= 6
+
+test "whatever brief hitch a mark falls in, the flags are read between it and the next clear" (
+  hitched_marks: HitchedMarks,
+) {
+  with_game(() => {
+    recorder = start_command(short_sweeps)
+    wait(300ms)
+    for (hitch, before_ms, after_ms) in hitched_marks {
+      begin_hitch(hitch)
+      wait(Duration.from_ms(before_ms))
+      recorder.type_text("cave\n")
+      wait(Duration.from_ms(after_ms))
+      end_hitches()
+      wait(300ms)
+    }
+
+    finish(recorder)
+    events = recorded_events()
+    expect events.count(event => event is :mark(_)) == hitched_marks.size
+    for at, event in events {
+      if event is :mark(_) { expect events[at + 1] is :reading(_) }
+    }
+  })
+}
+
 // A touch is only sure to be seen if it comes after a clear has ended and before a reading begins.
 test "a scene is covered for as long as its windows, and never while its flags are cleared" (
   clear_ms: Pause,
