@@ -1,7 +1,7 @@
 # Notes
 
 ## Open questions
-- Is the "total" in a table's last row meant to be taken within one window? Adding up the rows that it hides would add separate windows, against rule 2 and SPEC.md. So it's the most that one valid window had in those regions together, under Loaded too. It can be less than the sum of the rows that a larger `--top` shows.
+None.
 
 ## Rules that must always hold
 1. A window that crosses a scene change counts toward no scene.
@@ -32,7 +32,7 @@
 - The windows of a sweep share one clear. A mark begins a new sweep at once.
 - A window is open from the end of its sweep's clear until it has been read. The end of input lets a clear or a reading finish. A signal abandons a clear, which leaves no window to read, or a reading, which is then taken again as the last one.
 - Play ends at the stop, so the time that the last reading takes isn't counted as played. A further Ctrl-C during it is ignored.
-- If the game's mappings change as they're listed, so that two of them overlap, the window is read again until they don't, or a mark comes.
+- If the game's mappings change as they're listed, so that two of them overlap, the window is read again until they don't. Once a mark has cut it, that's with the last reading's limits, and the next sweep waits for it.
 - An undersampled scene is still over budget if one of its windows is. Its valid windows count toward what's cold throughout.
 - A region is all the mappings of one path or kernel name, such as `[heap]`. An unnamed mapping is known by its start address, so it's a new region if that moves.
 - A byte of a name that isn't UTF-8 is shown as an escape, such as `\x{8a}`. In JSON it's the character U+10FE00 plus that byte.

@@ -186,8 +186,9 @@ test "pages that the kernel listed twice don't put a scene over the budget" {
   })
 }
 
-test "a list that keeps overlapping doesn't hold up marks, or the end" {
+test "a list that keeps overlapping only holds up a new scene, or the end, for 50 tries" {
   with_game(() => {
+    sim.set_max_delay(0ms)  // The delays of so many tries would add up.
     set_overlapping()
     recorder = start_recording()
     wait(500ms)
@@ -197,7 +198,7 @@ test "a list that keeps overlapping doesn't hold up marks, or the end" {
     wait(1.2s)
     if each(true, false) { recorder.close_input() } else { recorder.signal(:int) }
     expect recorder.wait_for_exit(1s) == 0
-    expect recorded() == "clear@0 <cave>@5 clear@5 <boss>@17 clear@17 end@29"
+    expect recorded() == "clear@0 <cave>@5 clear@7 <boss>@17 clear@19 end@29"
   })
 }
 
@@ -212,8 +213,8 @@ test "a window that a mark cuts protects a file, though the list overlaps at fir
     wait(500ms)
     finish(recorder)
     expect not run_command("plan run --memory 4M").stdout.contains("unload  2.0 MiB  /movie")
-    expect run_command("report run -b 1M").stdout
-      .contains("2.0 MiB  /movie  but touched in a discarded window\n")
+    report = run_command("report run -b 1M").stdout
+    expect report.contains("/movie (cold, but touched in a discarded window)\n")
   })
 }
 
@@ -518,6 +519,59 @@ test "the last window belongs to the scene in which it began" {
 
 type Obstacle = ended(GameEnd) | unreadable | malformed | overlapping | stalled
 
+fn obstruct(obstacle: Obstacle) {
+  match obstacle {
+    :ended(way) => end_game(way)
+    :unreadable => remove_file("/proc/7/smaps")
+    :malformed => set_touched(4097)
+    :overlapping => set_overlapping()
+    :stalled => scenarios.set_disk_fault(:stalled("/proc/7/smaps"))
+  }
+}
+
+// Marks a scene at 1.5s, and returns while the window that it cut is being tried again.
+fn mark_during_overlap() -> HostProcess {
+  sim.set_max_delay(0ms)
+  recorder = start_recording()
+  wait(1.5s)
+  set_overlapping()
+  recorder.type_text("cave\n")
+  wait(20ms)
+  recorder
+}
+
+test "if a window that a mark cuts can't be had, recording goes on within 5 seconds" {
+  with_game(() => {
+    recorder = mark_during_overlap()
+    obstacle = each(Obstacle.unreadable, :malformed, :stalled)
+    obstruct(obstacle)
+    wait(if obstacle is :stalled { 5.2s } else { 200ms })
+    end_hitches()
+    wait(1s)
+    finish(recorder)
+    expect recorded()
+      == "clear@0 read1000@10 <cave>@15 "
+        + if obstacle is :stalled {
+          "clear@65 read1000@75 last@77 end@77"
+        } else {
+          "clear@15 read1000@25 last@27 end@27"
+        }
+  })
+}
+
+test "a signal doesn't wait for a cut window's tries, and the last reading takes their place" {
+  with_game(() => {
+    recorder = mark_during_overlap()
+    obstruct(:stalled)
+    wait(1s)
+    recorder.signal(:term)
+    wait(4.5s)
+    end_hitches()
+    expect recorder.wait_for_exit(1s) == 0
+    expect recorded() == "clear@0 read1000@10 <cave>@15 last@25 end@25"
+  })
+}
+
 test "if the last reading can't be had, the recording still ends promptly and is complete" (
   obstacle: Obstacle,
   how: Stop,
@@ -525,14 +579,7 @@ test "if the last reading can't be had, the recording still ends promptly and is
   with_game(() => {
     recorder = start_recording()
     wait(1.5s)
-    match obstacle {
-      :ended(way) => end_game(way)
-      :unreadable => remove_file("/proc/7/smaps")
-      :malformed => set_touched(4097)
-      :overlapping => set_overlapping()
-      :stalled => scenarios.set_disk_fault(:stalled("/proc/7/smaps"))
-    }
-
+    obstruct(obstacle)
     stop(recorder, how)
     expect recorder.wait_for_exit(if obstacle is :stalled { 6s } else { 1s }) == 0
     expect recorder.stderr().contains("couldn't read the last window")

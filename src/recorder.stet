@@ -54,6 +54,32 @@ fn Recorder.wait_until(edit self, deadline: MonotonicTime) -> Bool {
   false
 }
 
+// The next scene or the tester is waiting for a discarded window, so it isn't tried for ever.
+const discarded_reading_limit = 5s
+const discarded_reading_tries = 50
+
+// Returns none if the game has ended, or its list keeps overlapping.
+fn read_without_overlap(game: Game) -> Snapshot? {
+  for _ in 0..discarded_reading_tries {
+    return game.read_flags() catch smaps.Overlapping(_) {
+      _ = tasks.sleep(5ms)
+      continue
+    }
+  }
+
+  none
+}
+
+// Reads a window that a mark or the stop has cut. Returns none if that can't be done, for whatever
+// reason.
+fn read_once_more(game: Game) -> Snapshot? {
+  tasks.limit_waits(discarded_reading_limit, () => {
+    cores.without_blocking(() => read_without_overlap(game))  // Otherwise a read ignores the limit.
+  }) catch _ {
+    none
+  }
+}
+
 // Returns why the recording is over, if it is. A scene change ends the sweep early, so that the new
 // scene is measured from its start.
 fn Recorder.sweep(edit self, game: Game, windows_ms: Lengths) -> Ending? {
@@ -94,12 +120,13 @@ fn Recorder.sweep(edit self, game: Game, windows_ms: Lengths) -> Ending? {
   var windows_read = 0
   while @has_open_window {
     window_ms = windows_ms[windows_read]
-    changed_before = @wait_until(cleared + Duration.from_ms(window_ms))
+    var changed_before = @wait_until(cleared + Duration.from_ms(window_ms))
     if @should_stop() { return :stopped }
     memory = game.read_flags() catch smaps.Overlapping(_) {
       // Reading leaves the flags as they are, so the same window can be read again.
-      if changed_before or @note_marks(marks.delay) { break }
-      continue
+      changed_before = changed_before or @note_marks(marks.delay)
+      if not changed_before or @should_stop() { continue }
+      some(read_once_more(game) else break)
     } else return :game_ended
 
     // Reading a large game takes a while. A mark that came meanwhile has to be written first, or
@@ -114,31 +141,6 @@ fn Recorder.sweep(edit self, game: Game, windows_ms: Lengths) -> Ending? {
   if @should_stop() { :stopped } else { none }
 }
 
-// The tester is waiting for the last reading, so it isn't tried for ever.
-const last_reading_limit = 5s
-const last_reading_tries = 50
-
-// Returns none if the game has ended, or its list keeps overlapping.
-fn read_without_overlap(game: Game) -> Snapshot? {
-  for _ in 0..last_reading_tries {
-    return game.read_flags() catch smaps.Overlapping(_) {
-      _ = tasks.sleep(5ms)
-      continue
-    }
-  }
-
-  none
-}
-
-// Returns none if the reading can't be had, for whatever reason. It works after a signal too.
-fn read_once_more(game: Game) -> Snapshot? {
-  tasks.uncanceled(last_reading_limit, () => {
-    cores.without_blocking(() => read_without_overlap(game))  // Otherwise a read ignores the limit.
-  }) catch _ {
-    none
-  }
-}
-
 fn Recorder.finish(self, game: Game, ending: Ending) {
   // What's read now can't become a valid window, and the recording is complete even without it.
   claim before Writer.add(_, event) { event.what is :last_reading(_) | :end }
@@ -147,7 +149,7 @@ fn Recorder.finish(self, game: Game, ending: Ending) {
 
   at_ms = @elapsed_ms()  // The time that this takes isn't play.
   if ending is :stopped and @has_open_window {
-    if read_once_more(game) is some(seen) {
+    if tasks.uncanceled(forever, () => read_once_more(game)) is some(seen) {
       @writer.add(Event { at_ms, what: :last_reading(LastReading { memory: seen }) })
     } else {
       Log.line("couldn't read the last window, so a touch in it gives no warning")
