@@ -855,17 +855,26 @@ fn visit(scene: Str, heap_mib: [Int]) -> List<What> {
   [What.mark(Mark { scene })] + sweeps(heap_mib)
 }
 
+// These events all happen at one time.
+fn lines_at(at_ms: Int, events: [What]) -> Text {
+  events.map(what => json.encode(Event { at_ms, what }) + "\n").join("")
+}
+
 // Only windows take time, and each begins at its sweep's clear.
-fn recording_of(events: [What], first_scene: Str = "menu", windows_ms: Lengths = [1000]) -> Text {
-  header = Header { program: "game", pid: 7, windows_ms, first_scene }
-  var text = json.encode(header) + "\n", at_ms = 0, cleared_ms = 0
+fn lines_from(start_ms: Int, events: [What]) -> Text {
+  var text = "", at_ms = start_ms, cleared_ms = start_ms
   for what in events {
     if what is :clear { cleared_ms = at_ms }
     if what is :reading(reading) { at_ms = cleared_ms + reading.window_ms }
-    text += json.encode(Event { at_ms, what }) + "\n"
+    text += lines_at(at_ms, [what])
   }
 
   text
+}
+
+fn recording_of(events: [What], first_scene: Str = "menu", windows_ms: Lengths = [1000]) -> Text {
+  header = Header { program: "game", pid: 7, windows_ms, first_scene }
+  json.encode(header) + "\n" + lines_from(0, events)
 }
 
 fn report_on(contents: Str, options: Str = "") -> CommandResult {
@@ -1386,5 +1395,82 @@ test "a plan that can't be printed is an error, and not a verdict" {
     planner = start_command("plan run --memory {each(1, 9999)}", has_piped_output: true)
     planner.close_output()
     expect planner.wait_for_exit(1s) == 2 and planner.stderr().contains("plan is incomplete")
+  })
+}
+
+fn boss_touching(boss: Int, heap: Int = 10) -> Regions {
+  [("[heap]", 64, heap), ("/game/boss.pak", 24, boss)]
+}
+
+fn boss_sweeps(count: Size, boss: Int = 0) -> List<What> {
+  two_length_sweeps(count, boss_touching(boss), boss_touching(boss))
+}
+
+// A sweep as far as its window of 100ms.
+fn half_sweep(regions: Regions = boss_touching(0)) -> List<What> {
+  [:clear, :reading(in_mib(regions, 100))]
+}
+
+fn stop_at(at_ms: Int) -> Text {
+  lines_at(at_ms, [:last_reading(LastReading { memory: in_mib(boss_touching(0)).memory }), :end])
+}
+
+test "a window that the game's exit left unread is shown, and changes nothing else" {
+  played = recording_of(steady(3, boss_touching(0)) + [:clear], "cave") + lines_at(3700, [:end])
+  with_game(() => {
+    expect report_on(played)
+      == CommandResult { exit_code: 0, stdout: expected_report("game-exited.txt") }
+    expect run_command("plan run --memory 70M --json") == expected_plan("game-exited.json")
+  })
+}
+
+test "a plan adds up the unread windows, and notes them after unmeasured memory" {
+  var on_gpu = boss_sweeps(3)
+  for edit event in on_gpu {
+    if edit event is :reading(reading) { reading.memory.add_unmeasured(16 * mib) }
+  }
+
+  ann = recording_of(on_gpu + half_sweep(), "cave", [100, 1000])
+    + lines_from(3400, enter("forest") + boss_sweeps(3, boss: 4) + half_sweep())
+    + stop_at(6800)
+  bo = recording_of(boss_sweeps(1) + half_sweep(), "cave", [100, 1000]) + lines_at(1700, [:end])
+  with_game(() => {
+    write_file("ann", ann)
+    write_file("bo", bo)
+    expect run_command("plan {each("ann bo", "bo ann")} --memory 70M")
+      == expected_plan("unread.txt", 1)
+  })
+}
+
+test "a discarded reading of any length, or a last one, leaves no window unread" {
+  played = recording_of(boss_sweeps(3) + [:clear], "menu", [100, 1000])
+    + lines_at(3050, enter("cave") + [:reading(in_mib(boss_touching(24), 100))])
+    + lines_from(3050, boss_sweeps(3) + [:clear])
+    + stop_at(6100)
+  with_game(() => {
+    expect report_on(played, "--json")
+      == CommandResult { exit_code: 0, stdout: expected_report("all-read.json") }
+  })
+}
+
+test "an unread window counts once, for the scene in which it began" {
+  played = recording_of(boss_sweeps(3) + enter("loading") + [:clear], "menu", [100, 1000])
+    + lines_at(3050, enter("door"))
+    + lines_at(3060, enter("boss"))
+    + lines_from(3100, half_sweep(boss_touching(24, heap: 30)))
+    + lines_at(3900, [:end])
+  with_game(() => {
+    expect report_on(played)
+      == CommandResult { exit_code: 1, stdout: expected_report("unread.txt") }
+  })
+}
+
+test "the open window of a recording that was cut short isn't unread, though an earlier one is" {
+  played = recording_of(boss_sweeps(3) + [:clear], "cave", [100, 1000])
+    + lines_at(3050, enter("cave"))
+    + lines_from(3100, half_sweep())
+  with_game(() => {
+    expect report_on(played, "--json")
+      == not_judged("unread-and-cut-short.json", ["the recording was cut short"])
   })
 }
