@@ -1474,3 +1474,71 @@ test "the open window of a recording that was cut short isn't unread, though an 
       == not_judged("unread-and-cut-short.json", ["the recording was cut short"])
   })
 }
+
+type Step = mark(Place) | short_window | long_window
+type Steps = List<Step> where it.size <= 3
+type Close = cut_short | end | last_reading
+
+// Each sweep is a clear and then its steps.
+data Run { sweeps: List<Steps>, close: Close } where sweeps.size <= 4
+type Runs = List<Run> where 1 <= it.size <= 3
+
+fn Run.events(self) -> List<What> {
+  var events = List<What>()
+  for steps in @sweeps {
+    events.push(:clear)
+    for step in steps {
+      events.push(match step {
+        :mark(place) => :mark(Mark { scene: place.name })
+        :short_window => :reading(in_mib([], 100))
+        :long_window => :reading(in_mib([]))
+      })
+    }
+  }
+
+  if @close is :last_reading and not @sweeps.is_empty() {
+    events.push(:last_reading(LastReading { memory: in_mib([]).memory }))
+  }
+
+  if @close is not :cut_short { events.push(:end) }
+  events
+}
+
+// Lists the scene in which each unread window began.
+fn Run.unread_scenes(self) -> List<Text> {
+  var unread = List<Text>(), scene = Place.menu
+  for at, steps in @sweeps {
+    first_mark = steps.find_where(step => step is :mark(_)) else steps.size
+    was_read = steps.has(:long_window) or steps[first_mark..].has(:short_window)
+    if not was_read and (at < @sweeps.size - 1 or @close is :end) { unread.push(scene.name) }
+    if steps.last_where(step => step is :mark(_)) is some(:mark(place)) { scene = place }
+  }
+
+  unread
+}
+
+fn expect_unread(command: Str, unread_scenes: [Text]) {
+  found = json.parse(run_command("{command} --json").stdout)
+  counts = found.at("scenes")
+    .items()
+    .map(scene => { (scene.at("name").text(), scene.at("unread_windows").int()) })
+
+  expect counts.sum(((_, count)) => count) == unread_scenes.size
+  for (name, count) in counts { expect count == unread_scenes.count(scene => scene == name) }
+}
+
+test "each window that's over was read, or is shown as unread in its own scene" (played: Runs) {
+  with_game(() => {
+    for at, run in played {
+      // The recordings mustn't have the same bytes.
+      write_file(
+        "./{at}",
+        recording_of([], "menu", [1000, 100]) + lines_at(at, enter("menu") + run.events()),
+      )
+      expect_unread("report {at} -b 1M", run.unread_scenes())
+    }
+
+    files = List.filled_by(played.size, at => "{at}").join(" ")
+    expect_unread("plan {files} --memory 1M", played.flat_map(run => run.unread_scenes()))
+  })
+}
