@@ -18,6 +18,8 @@ None.
 12. The order in which I give recordings changes no amount, verdict, list of files or exit code.
 13. Each of a scene's regions is in exactly one row of its table: its own, or the last.
 14. `--top` changes no verdict or exit code, and no amount in a region's own row.
+15. A window that's open at a mark or a complete recording's end is either read, or shown as unread.
+16. The count of unread windows changes no amount, verdict, list of files or exit code.
 
 ## Other rules
 - `report`'s budget is about touched memory, with loaded memory shown beside it. `plan`'s `--memory` is about loaded memory.

@@ -59,6 +59,11 @@ If `--top` leaves regions out of a scene's table, a last row gives their total:
 
 Each of its amounts is the most that one valid window had in those regions together, or `-` if no valid window of that length had any of them. **That can be less than the sum of their own rows,** since regions peak in different windows, and windows are never added up. To work it out, a text report keeps every change in each region's amounts. For an hour of 1,500 regions, it needs from 35 MB of memory to about 120 MB, if they all change in every window.
 
+### Unread windows
+A verdict in the first table can end with a note, as in `within budget (1 window unread)`. **A file that's called cold in that scene, or throughout, may have been used in that window,** and so may one that a plan says to unload there, or never saw in use. Nothing saw that stretch of play, so no warning can name the file. Play the scene again before you rely on those lists. The count changes no amount, verdict, list or exit code, so have a script look at `unread_windows` in `--json`.
+
+A window is *unread* if its clear is followed by another clear, or by the recording's end, with no discarded reading and no reading of the longest length between them. It counts once, for the scene in which it began, and `plan` adds up the recordings' counts. A recording that's cut short has no end, so its open window isn't counted. The usual cause is that the game exited, so stop recording before you quit.
+
 ## Planning
     touched plan ann.jsonl bo.jsonl --memory 4.5G --root /opt/game --root /opt/qa/build
 

@@ -31,6 +31,7 @@ pub data SceneFindings {
   loaded: Amount?,  // This and `touched` are none if it had no valid window.
   touched: Amount?,
   unmeasured: Amount,
+  unread_windows: Size,
   curve: List<Point>,
   cold: List<ColdRegion>,
   regions: List<Region>,
@@ -115,6 +116,7 @@ fn judge_scene(
     loaded: if has_windows { tally.total.loaded } else { none },
     touched: if has_windows { tally.total.peak } else { none },
     unmeasured: scene.unmeasured,
+    unread_windows: scene.unread,
     curve: lengths.map(window_ms => Point {
       window_ms,
       windows: tally.count(window_ms),
@@ -162,8 +164,7 @@ pub fn judge(playtest: Playtest, budget: Amount, min_windows: MinWindows) -> Fin
 
   proof promises.exceeds_in_a_scene(playtest, playtest.events.size, budget)
   lengths = playtest.header.windows_ms
-  longest_ms = lengths.max() else panic("a header has at least one length")
-  sampling = Sampling { longest_ms, min_windows }
+  sampling = Sampling { longest_ms: playtest.header.longest_ms(), min_windows }
   cold = cold_regions(playtest.whole.cold(sampling), region => {
     playtest.scenes.any((_, scene) => scene.touched_in_discarded.has(region))
   })

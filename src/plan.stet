@@ -30,6 +30,7 @@ pub data ScenePlan {
   loaded: Amount?,  // This and `after` are none if it had no valid window.
   after: Amount?,
   unmeasured: Amount,
+  unread_windows: Size,
   unload: List<File>,
   stream: List<File>,  // The size of each is its idle memory.
 }
@@ -88,7 +89,13 @@ fn to_stream(scene: PooledScene, unload: [File]) -> List<File> {
   largest_first(idle).first_items(max_streamed)
 }
 
-fn plan_scene(name: Str, scene: PooledScene, limit: Amount, sampling: Sampling) -> ScenePlan {
+fn plan_scene(
+  name: Str,
+  scene: PooledScene,
+  unread_windows: Size,
+  limit: Amount,
+  sampling: Sampling,
+) -> ScenePlan {
   claim result.name == name
   claim plan_promises.has_right_verdict(result, scene.windows, limit, sampling)
   claim is_right_unload(result.unload, scene, limit, sampling)
@@ -114,6 +121,7 @@ fn plan_scene(name: Str, scene: PooledScene, limit: Amount, sampling: Sampling) 
     loaded: scene.loaded.max(),
     after,
     unmeasured: scene.unmeasured,
+    unread_windows,
     unload,
     stream: if verdict is :too_big and not is_undersampled { to_stream(scene, unload) } else { [] },
   }
@@ -155,6 +163,7 @@ pub fn make(
   pool: Pool,
   program: Str,
   is_complete: Bool,
+  unread: Map<Text, Size>,  // how many unread windows each scene has, if any
   limit: Amount,
   sampling: Sampling,
 ) -> Plan {
@@ -197,7 +206,9 @@ pub fn make(
     is_complete,
     memory: limit,
     never_used: never_used(pool, sampling),
-    scenes: pool.scenes.map((name, scene) => plan_scene(name, scene, limit, sampling)),
+    scenes: pool.scenes.map(
+      (name, scene) => plan_scene(name, scene, unread.get(name) else 0, limit, sampling)
+    ),
   }
 }
 

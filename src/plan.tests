@@ -52,7 +52,7 @@ fn plan_of(sweeps: [Sweep], limit: Amount) -> Plan {
     for what in [mark, :clear] + ending { pool.add(roots.rename(what)) }
   }
 
-  make(pool, "game", true, limit, Sampling { longest_ms: 1000, min_windows: 2 })
+  make(pool, "game", true, Map(), limit, Sampling { longest_ms: 1000, min_windows: 2 })
 }
 
 fn Sweep.parts(self, name: Str) -> List<(Text, Int, Int)> {
@@ -94,6 +94,7 @@ fn model_scene(name: Str, sweeps: [Sweep], limit: Amount) -> ScenePlan {
     loaded,
     after: loaded,
     unmeasured: 0,
+    unread_windows: 0,
     unload: [],
     stream: [],
   }

@@ -16,6 +16,7 @@ pub type Scene {
   pub readonly lasted_ms: Map<Millis, Millis> = Map(),
   pub readonly unmeasured: Amount = 0,
   pub readonly discarded: Size = 0,  // windows that began here and were cut by a mark or the stop
+  pub readonly unread: Size = 0,     // windows that began here and never got their closing reading
   pub readonly touched_in_discarded: Set<Text> = Set(),
 }
   claim every window in @tally.windows { window.memory.unmeasured <= @unmeasured }
@@ -29,6 +30,7 @@ pub type Playtest {
   pub readonly whole: Tally = Tally.new(),
   pub readonly has_ended: Bool = false,
   sweep_watched_ms: Millis = 0,  // how much play this sweep's valid windows cover
+  awaits_reading: Bool = false,  // This sweep has had no discarded reading, and no longest one.
   pub readonly events: ProofOnly<List<What>> = proof_only([]),
 }
   claim @timeline.scene == history.scene_after(@header.first_scene, @events)
@@ -120,6 +122,11 @@ fn Playtest.watch(edit self, window_ms: Millis, span: Span) -> Millis {
   @sweep_watched_ms - earlier
 }
 
+// A clear or the end leaves no way to learn what the sweep before it saw.
+fn Playtest.close_sweep(edit self) {
+  if @awaits_reading { @scenes[@timeline.scene_at_clear()].unread += 1 }
+}
+
 pub fn Playtest.add(edit self, event: Event) {
   claim @header == old @header and @has_ledgers == old @has_ledgers
   claim if succeeds { identical(@events, old @events + [event.what]) }
@@ -166,7 +173,9 @@ pub fn Playtest.add(edit self, event: Event) {
       @scenes.get_or_insert(mark.scene, Scene {}).visits += 1
     }
     :clear => {
+      @close_sweep()
       @timeline.clear()
+      @awaits_reading = true
       @sweep_watched_ms = 0
     }
     :reading(window) => {
@@ -179,9 +188,17 @@ pub fn Playtest.add(edit self, event: Event) {
       } else {
         @scenes[span.scene].discard(window.memory)
       }
+
+      if not span.is_valid or window.window_ms == @header.longest_ms() { @awaits_reading = false }
     }
-    :last_reading(last) => @scenes[@timeline.scene_at_clear()].discard(last.memory)
-    :end => @has_ended = true
+    :last_reading(last) => {
+      @scenes[@timeline.scene_at_clear()].discard(last.memory)
+      @awaits_reading = false
+    }
+    :end => {
+      @close_sweep()
+      @has_ended = true
+    }
   }
 
   @events = proof_only(@events + [event.what])

@@ -13,6 +13,10 @@ pub type Lengths = List<Millis> where not it.is_empty()
 
 pub data Header { program: Text, pid: Int, windows_ms: Lengths, first_scene: Text }
 
+pub fn Header.longest_ms(self) -> Millis {
+  @windows_ms.max() else panic("a header has at least one length")
+}
+
 pub data Event { at_ms: Millis, what: What }
 
 pub type What =

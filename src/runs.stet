@@ -10,7 +10,15 @@ import ./recording { Damaged, Event, Header, Reading, What }
 import ./roots { Roots, unlisted }
 import ./tally { MinWindows, Sampling }
 
-pub data Run { file: Text, header: Header, is_complete: Bool, shows_a_file: Bool, digest: [u8; 32] }
+pub data Run {
+  file: Text,
+  header: Header,
+  is_complete: Bool,
+  // These are counted here, since in the pool the next run's clear would close this one's window.
+  unread: Map<Text, Size>,
+  shows_a_file: Bool,
+  digest: [u8; 32],
+}
 
 pub data Pooled { runs: List<Run>, pool: Pool } where not runs.is_empty()
 
@@ -71,6 +79,7 @@ fn add_run(edit pool: Pool, path: Path, file: Str, roots: Roots) -> Run {
       file,
       header,
       is_complete: playtest.has_ended,
+      unread: Map.of_pairs(playtest.scenes.map((name, scene) => (name, scene.unread))),
       shows_a_file: has_file,
       digest: reader.digest(),
     }
@@ -124,9 +133,14 @@ pub fn load(files: [cli.File], roots: Roots) -> Pooled {
 
 pub fn Pooled.plan(self, limit: Amount, min_windows: MinWindows) -> Plan {
   header = @runs[0].header
-  longest_ms = header.windows_ms.max() else panic("a header has at least one length")
+  sampling = Sampling { longest_ms: header.longest_ms(), min_windows }
   is_complete = @runs.all(run => run.is_complete)
-  plan.make(@pool, header.program, is_complete, limit, Sampling { longest_ms, min_windows })
+  var unread = Map<Text, Size>()
+  for run in @runs {
+    for scene, count in run.unread { unread.get_or_insert(scene, 0) += count }
+  }
+
+  plan.make(@pool, header.program, is_complete, unread, limit, sampling)
 }
 
 // Whether enough was recorded for a pass, given that no scene is too big.

@@ -2,7 +2,7 @@
 import unicode
 import ./memory { Amount }
 import ./plan { File, Plan, ScenePlan }
-import ./text_report { indented, safe, size, undersampled_note, unmeasured_note }
+import ./text_report { indented, safe, size, undersampled_note, unmeasured_note, unread_note }
 
 fn verdict(scene: ScenePlan, limit: Amount) -> Text {
   match scene.verdict {
@@ -19,7 +19,9 @@ fn verdict(scene: ScenePlan, limit: Amount) -> Text {
 fn summary(planned: Plan) -> Text {
   var rows: List<List<Text>> = [["Scene", "Loaded", "After", "Verdict"]]
   for scene in planned.scenes {
-    outcome = verdict(scene, planned.memory) + unmeasured_note(scene.unmeasured)
+    outcome = verdict(scene, planned.memory)
+      + unmeasured_note(scene.unmeasured)
+      + unread_note(scene.unread_windows)
     rows.push([safe(scene.name), size(scene.loaded), size(scene.after), outcome])
   }
 

@@ -7,6 +7,7 @@ test "a plan lines up its columns, and escapes every name" {
     loaded: 40_960,
     after: 38_912,
     unmeasured: 3072,
+    unread_windows: 0,
     unload: [file],
     stream: [File { name: "b\r\t", size: 10_240 }],
   }

@@ -33,6 +33,10 @@ pub fn unmeasured_note(amount: Amount) -> Text {
   if amount > 0 { " (leaves out {size(amount)} unmeasured)" } else { "" }
 }
 
+pub fn unread_note(count: Size) -> Text {
+  if count > 0 { " ({count.with_noun("window", "windows")} unread)" } else { "" }
+}
+
 fn verdict(scene: SceneFindings, budget: Amount) -> Text {
   match scene.verdict {
     :over_budget => {
@@ -52,7 +56,9 @@ fn summary(found: Findings) -> Text {
       seconds(scene.played_ms),
       size(scene.loaded),
       size(scene.touched),
-      verdict(scene, found.budget) + unmeasured_note(scene.unmeasured),
+      verdict(scene, found.budget)
+        + unmeasured_note(scene.unmeasured)
+        + unread_note(scene.unread_windows),
     ])
   }
 

@@ -38,7 +38,7 @@ test "a report has the verdicts, the cold files and each scene's curves" {
 
     Scene  Played   Loaded  Touched  Verdict
     menu     1.1s  1.2 KiB    400 B  within budget
-    boss     0.2s  1.2 KiB    600 B  OVER by 100 B, undersampled (leaves out 2.0 KiB unmeasured)
+    boss     0.2s  1.2 KiB    600 B  OVER by 100 B, undersampled (leaves out 2.0 KiB unmeasured) (1 window unread)
     exit     0.0s        -        -  undersampled
 
     Files cold throughout:
