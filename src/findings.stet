@@ -92,11 +92,12 @@ fn regions(tally: Tally, lengths: [Millis]) -> List<Region> {
 fn judge_scene(
   name: Str,
   scene: Scene,
+  unread_windows: Size,
   lengths: [Millis],
   budget: Amount,
   sampling: Sampling,
 ) -> SceneFindings {
-  claim result.name == name
+  claim result.name == name and result.unread_windows == unread_windows
   claim promises.has_right_verdict(result, scene.tally.windows, budget, sampling)
   claim promises.has_right_cold(result, scene.tally.windows, sampling)
   claim promises.has_right_peak(result, scene.tally.windows)
@@ -116,7 +117,7 @@ fn judge_scene(
     loaded: if has_windows { tally.total.loaded } else { none },
     touched: if has_windows { tally.total.peak } else { none },
     unmeasured: scene.unmeasured,
-    unread_windows: scene.unread,
+    unread_windows,
     curve: lengths.map(window_ms => Point {
       window_ms,
       windows: tally.count(window_ms),
@@ -149,6 +150,12 @@ pub fn judge(playtest: Playtest, budget: Amount, min_windows: MinWindows) -> Fin
       and promises.are_right_regions(scene.regions, windows, playtest.header.windows_ms)
   }
 
+  claim every scene in result.scenes {
+    (first_scene, longest_ms) = (playtest.header.first_scene, result.sampling.longest_ms)
+    scene.unread_windows
+      == history.unread_windows_in(first_scene, playtest.events, longest_ms, scene.name)
+  }
+
   // The rest goes by all of the recording's valid windows.
   spec valid = history.valid_windows(playtest.events)
   claim result.is_over_budget() == promises.exceeds(valid, budget)
@@ -178,7 +185,14 @@ pub fn judge(playtest: Playtest, budget: Amount, min_windows: MinWindows) -> Fin
     cold_files: of_kind(cold, is_file: true),
     cold_other: of_kind(cold, is_file: false),
     scenes: playtest.scenes.map(
-      (name, scene) => judge_scene(name, scene, lengths, budget, sampling)
+      (name, scene) => judge_scene(
+        name,
+        scene,
+        playtest.unread.counts.get(name) else 0,
+        lengths,
+        budget,
+        sampling,
+      )
     ),
   }
 }

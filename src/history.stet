@@ -55,6 +55,35 @@ pub spec fn scene_at_clear(first_scene: Text, events: [What]) -> Text? {
   }
 }
 
+// Whether there's been a clear, and since then no discarded reading and none of the longest length.
+pub spec fn awaits_reading(events: [What], longest_ms: Int) -> Bool {
+  last = events.last() else return false
+  earlier = events[..events.size - 1]
+  match last {
+    :clear => true
+    :reading(window) => window.window_ms != longest_ms
+      and not has_mark_since_clear(earlier)
+      and awaits_reading(earlier, longest_ms)
+    :last_reading(_) => false
+    :mark(_) | :end => awaits_reading(earlier, longest_ms)
+  }
+}
+
+// How many windows began in the scene, and still awaited a reading at the next clear or the end.
+pub spec fn unread_windows_in(
+  first_scene: Text,
+  events: [What],
+  longest_ms: Int,
+  scene: Text,
+) -> Int {
+  last = events.last() else return 0
+  earlier = events[..events.size - 1]
+  is_lost = last is :clear | :end
+    and awaits_reading(earlier, longest_ms)
+    and scene_at_clear(first_scene, earlier) == scene
+  unread_windows_in(first_scene, earlier, longest_ms, scene) + if is_lost { 1 } else { 0 }
+}
+
 pub spec fn saw_touched(event: What, region: Text) -> Bool {
   match event {
     :reading(window) => window.memory.usage_of(region).touched > 0

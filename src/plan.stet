@@ -96,7 +96,7 @@ fn plan_scene(
   limit: Amount,
   sampling: Sampling,
 ) -> ScenePlan {
-  claim result.name == name
+  claim result.name == name and result.unread_windows == unread_windows
   claim plan_promises.has_right_verdict(result, scene.windows, limit, sampling)
   claim is_right_unload(result.unload, scene, limit, sampling)
   claim is_most_without(result.loaded, scene.windows, [])
@@ -179,6 +179,8 @@ pub fn make(
       and pool.scenes.get(scene.name) is some(pooled)
       and is_right_unload(scene.unload, pooled, limit, sampling)
   }
+
+  claim every scene in result.scenes { scene.unread_windows == (unread.get(scene.name) else 0) }
 
   // Nobody is told to unload a file from a scene where a window saw it touched.
   claim every scene in result.scenes {

@@ -5,6 +5,7 @@ import ./memory { Amount, Snapshot }
 import ./recording { Damaged, Event, Header, Millis, Reading, What }
 import ./tally { Tally }
 import ./timeline { Span, Timeline }
+import ./unread { UnreadWindows }
 
 pub type Scene {
   pub readonly tally: Tally = Tally.new(),
@@ -16,7 +17,6 @@ pub type Scene {
   pub readonly lasted_ms: Map<Millis, Millis> = Map(),
   pub readonly unmeasured: Amount = 0,
   pub readonly discarded: Size = 0,  // windows that began here and were cut by a mark or the stop
-  pub readonly unread: Size = 0,     // windows that began here and never got their closing reading
   pub readonly touched_in_discarded: Set<Text> = Set(),
 }
   claim every window in @tally.windows { window.memory.unmeasured <= @unmeasured }
@@ -28,9 +28,9 @@ pub type Playtest {
   pub readonly timeline: Timeline,
   pub readonly scenes: Map<Text, Scene> = Map(),
   pub readonly whole: Tally = Tally.new(),
+  pub readonly unread: UnreadWindows,
   pub readonly has_ended: Bool = false,
   sweep_watched_ms: Millis = 0,  // how much play this sweep's valid windows cover
-  awaits_reading: Bool = false,  // This sweep has had no discarded reading, and no longest one.
   pub readonly events: ProofOnly<List<What>> = proof_only([]),
 }
   claim @timeline.scene == history.scene_after(@header.first_scene, @events)
@@ -53,6 +53,9 @@ pub type Playtest {
   claim if @has_ledgers {
     every _, scene in @scenes { identical(scene.ledger.windows, scene.tally.windows) }
   }
+
+  claim identical(@unread.events, @events) and @unread.first_scene == @header.first_scene
+  claim @unread.longest_ms == @header.longest_ms()
 
 spec fn Playtest.windows_of(self, name: Text) -> [Reading] {
   if @scenes.get(name) is some(scene) { scene.tally.windows } else { [] }
@@ -79,7 +82,13 @@ pub fn Playtest.new(header: Header, has_ledgers: Bool = false) -> Playtest {
   claim not result.has_ended and not result.timeline.was_cleared()
   claim result.whole.windows.is_empty() and every name: Text { result.windows_of(name).is_empty() }
 
-  var playtest = Playtest { header, has_ledgers, timeline: Timeline.new(header.first_scene) }
+  var playtest = Playtest {
+    header,
+    has_ledgers,
+    timeline: Timeline.new(header.first_scene),
+    unread: UnreadWindows.new(header.first_scene, header.longest_ms()),
+  }
+
   playtest.scenes[header.first_scene] = Scene { visits: 1 }
   playtest
 }
@@ -120,11 +129,6 @@ fn Playtest.watch(edit self, window_ms: Millis, span: Span) -> Millis {
   earlier = @sweep_watched_ms
   @sweep_watched_ms = max(earlier, min(window_ms, span.to - span.from))
   @sweep_watched_ms - earlier
-}
-
-// A clear or the end leaves no way to learn what the sweep before it saw.
-fn Playtest.close_sweep(edit self) {
-  if @awaits_reading { @scenes[@timeline.scene_at_clear()].unread += 1 }
 }
 
 pub fn Playtest.add(edit self, event: Event) {
@@ -173,9 +177,7 @@ pub fn Playtest.add(edit self, event: Event) {
       @scenes.get_or_insert(mark.scene, Scene {}).visits += 1
     }
     :clear => {
-      @close_sweep()
       @timeline.clear()
-      @awaits_reading = true
       @sweep_watched_ms = 0
     }
     :reading(window) => {
@@ -188,19 +190,12 @@ pub fn Playtest.add(edit self, event: Event) {
       } else {
         @scenes[span.scene].discard(window.memory)
       }
-
-      if not span.is_valid or window.window_ms == @header.longest_ms() { @awaits_reading = false }
     }
-    :last_reading(last) => {
-      @scenes[@timeline.scene_at_clear()].discard(last.memory)
-      @awaits_reading = false
-    }
-    :end => {
-      @close_sweep()
-      @has_ended = true
-    }
+    :last_reading(last) => @scenes[@timeline.scene_at_clear()].discard(last.memory)
+    :end => @has_ended = true
   }
 
+  @unread.add(event.what)
   @events = proof_only(@events + [event.what])
 }
 

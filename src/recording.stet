@@ -14,6 +14,8 @@ pub type Lengths = List<Millis> where not it.is_empty()
 pub data Header { program: Text, pid: Int, windows_ms: Lengths, first_scene: Text }
 
 pub fn Header.longest_ms(self) -> Millis {
+  claim @windows_ms.has(result) and every length in @windows_ms { length <= result }
+
   @windows_ms.max() else panic("a header has at least one length")
 }
 

@@ -79,7 +79,7 @@ fn add_run(edit pool: Pool, path: Path, file: Str, roots: Roots) -> Run {
       file,
       header,
       is_complete: playtest.has_ended,
-      unread: Map.of_pairs(playtest.scenes.map((name, scene) => (name, scene.unread))),
+      unread: playtest.unread.counts,
       shows_a_file: has_file,
       digest: reader.digest(),
     }
@@ -131,13 +131,29 @@ pub fn load(files: [cli.File], roots: Roots) -> Pooled {
   Pooled { runs, pool }
 }
 
+fn add_counts(edit counts: Map<Text, Size>, more: Map<Text, Size>) {
+  claim every name: Text {
+    (counts.get(name) else 0) == ((old counts).get(name) else 0) + (more.get(name) else 0)
+  }
+
+  for name, count in more { counts.get_or_insert(name, 0) += count }
+}
+
 pub fn Pooled.plan(self, limit: Amount, min_windows: MinWindows) -> Plan {
+  claim every scene in result.scenes {
+    scene.unread_windows == @runs.sum(run => run.unread.get(scene.name) else 0)
+  }
+
   header = @runs[0].header
   sampling = Sampling { longest_ms: header.longest_ms(), min_windows }
   is_complete = @runs.all(run => run.is_complete)
   var unread = Map<Text, Size>()
-  for run in @runs {
-    for scene, count in run.unread { unread.get_or_insert(scene, 0) += count }
+  for at, run in @runs {
+    invariant every name: Text {
+      (unread.get(name) else 0) == @runs[..at].sum(done => done.unread.get(name) else 0)
+    }
+
+    add_counts(edit unread, run.unread)
   }
 
   plan.make(@pool, header.program, is_complete, unread, limit, sampling)
