@@ -3,6 +3,7 @@
 import json
 import mmap
 import os
+import pty
 import signal
 import subprocess
 import time
@@ -24,11 +25,24 @@ def warnings(cold):
     return {os.path.basename(pak["name"]): pak["touched_in_discarded"] for pak in paks}
 
 
+# Closing a terminal fails the read of it, and sends SIGHUP if it's the controlling one. At a shell's
+# prompt, the signal comes later, by way of the shell.
+def start_at_terminal(command, is_controlling):
+    master, slave = pty.openpty()
+    prefix = ["setsid", "--ctty"] if is_controlling else []
+    recorder = subprocess.Popen(prefix + command, stdin=slave, stdout=slave, stderr=slave)
+    os.close(slave)
+    return recorder, master
+
+
 boss, movies = load_file("boss.pak", 24 * MIB), load_file("movies.pak", 32 * MIB)
-for stop in ["EOF", "SIGINT", "SIGTERM", "SIGHUP"]:
+for stop in ["EOF", "SIGINT", "SIGTERM", "SIGHUP", "terminal", "controlling terminal"]:
     out = Path(f"{stop}.jsonl")
     command = [PROGRAM, "record", str(os.getpid()), "-o", out, "-w", "1s"]
-    recorder = subprocess.Popen(command, stdin=subprocess.PIPE)
+    if stop.endswith("terminal"):
+        recorder, terminal = start_at_terminal(command, stop != "terminal")
+    else:
+        recorder = subprocess.Popen(command, stdin=subprocess.PIPE)
     deadline = time.monotonic() + 30
     while not out.exists() or out.read_text().count('"clear"') < 4:
         assert time.monotonic() < deadline, "the recorder made no progress"
@@ -38,9 +52,11 @@ for stop in ["EOF", "SIGINT", "SIGTERM", "SIGHUP"]:
     assert not any(boss[:: mmap.PAGESIZE])
     if stop == "EOF":
         recorder.stdin.close()
+    elif stop.endswith("terminal"):
+        os.close(terminal)
     else:
         recorder.send_signal(signal.Signals[stop])
-    assert recorder.wait(30) == 0
+    assert recorder.wait(30) == 0, (stop, recorder.returncode)
 
     found = json.loads(subprocess.check_output([PROGRAM, "report", out, "-b", "20M", "--json"]))
     [scene] = found["scenes"]
