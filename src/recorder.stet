@@ -160,6 +160,10 @@ fn Recorder.finish(self, game: Game, ending: Ending) {
   tasks.uncanceled(forever, () => @writer.sync())
 }
 
+spec fn disk_failed() -> Bool {
+  Writer.create failed _ or Writer.add failed _ or Writer.sync failed _
+}
+
 // Records until standard input ends, the game does, or the task is canceled.
 pub fn record(game: Game, path: Path, windows_ms: Lengths, first_scene: Str) -> Ending {
   // Nothing else measures the game or takes a mark, so the claims above cover a whole recording.
@@ -169,6 +173,12 @@ pub fn record(game: Game, path: Path, windows_ms: Lengths, first_scene: Str) -> 
 
   // The last reading needs a clear too, or it would show touches from before its window.
   claim before Game.read_flags(_) { last Game.clear_flags returned true }
+
+  // Only the disk or the game can keep a recording from its end, whatever becomes of the input.
+  claim if succeeds { last Writer.add(_, event) returned _ and event.what is :end }
+  claim if fails {
+    disk_failed() or Game.clear_flags failed _ or Game.read_flags failed _
+  }
 
   header = Header { program: game.program, pid: game.pid, windows_ms, first_scene }
   var recorder = Recorder {
