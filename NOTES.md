@@ -33,6 +33,7 @@ None.
 - An empty line marks a scene called `scene N`, where it's the Nth mark, or the next number that no earlier scene has. The first scene is `start` unless `--scene` names it.
 - The windows of a sweep share one clear. A mark begins a new sweep at once.
 - A window is open from the end of its sweep's clear until it has been read. The end of input lets a clear or a reading finish. A signal abandons a clear, which leaves no window to read, or a reading, which is then taken again as the last one.
+- Input that can't be read, as after the terminal is closed, counts as ended. `record` says why, and exits with 0.
 - Play ends at the stop, so the time that the last reading takes isn't counted as played. A further Ctrl-C during it is ignored.
 - If the game's mappings change as they're listed, so that two of them overlap, the window is read again until they don't. Once a mark has cut it, that's with the last reading's limits, and the next sweep waits for it.
 - An undersampled scene is still over budget if one of its windows is. Its valid windows count toward what's cold throughout.

@@ -46,14 +46,20 @@ fn Marks.add_input(edit self, bytes: [u8]) -> List<Text> {
 
 type Input = bytes(List<u8>) | nothing | closed
 
+// A terminal that's closed fails the read. No more marks can come, so that's the input's end.
+fn lost_input(reason: system.FsError) -> Input {
+  Log.line("stopping: {io.Error { path: "standard input", reason }}")
+  :closed
+}
+
 fn read_input(limit: Duration) -> Input {
   (_, input) = tasks.race(() => tasks.sleep(limit), () => Stdin.read(65_536))
   match take input {
     :ok(bytes) => :bytes(bytes)
     :timed_out | :canceled => :nothing
     :closed => :closed
-    :failed(reason) => fail io.Error { path: "standard input", reason }
-    :malformed => fail io.Error { path: "standard input", reason: :other }
+    :failed(reason) => lost_input(reason)
+    :malformed => lost_input(:other)
   }
 }
 
