@@ -608,6 +608,22 @@ test "a last reading that overlaps or is slow is still taken, despite another st
   })
 }
 
+test "a second Ctrl-C during a slow reading is ignored" {
+  with_game(() => {
+    recorder = start_recording()
+    wait(500ms)
+    obstruct(:stalled)
+    wait(600ms)
+    recorder.signal(:int)
+    wait(210ms)
+    recorder.signal(:int)
+    wait(100ms)
+    end_hitches()
+    expect recorder.wait_for_exit(1s) == 0
+    expect recorded_events() is [:clear, :last_reading(_), :end]
+  })
+}
+
 test "a signal finishes the recording, which then survives a power cut" {
   with_game(() => {
     recorder = start_recording()
