@@ -624,6 +624,52 @@ test "a second Ctrl-C during a slow reading is ignored" {
   })
 }
 
+table Gap   | time: Duration {
+  instant   | 0ms
+  brief     | 20ms
+  impatient | 210ms
+  long      | 40s
+}
+
+type Stops = List<(Stop, Gap)> where 1 <= it.size <= 4
+
+test "any stops, however far apart and whatever they interrupt, leave a complete recording" (
+  hitch: Hitch?,
+  has_slow_disk: Bool,
+  has_mark: Bool,
+  first_ms: Pause,
+  stops: Stops,
+) {
+  with_game(() => {
+    recorder = record_for(0)
+    if has_slow_disk { scenarios.set_disk_fault(:stalled("run"), optional: true) }
+    if hitch is some(kind) { begin_hitch(kind) }
+    wait(Duration.from_ms(first_ms))
+    if has_mark { recorder.type_text("cave\n") }
+    for (how, gap) in stops {
+      stop(recorder, how)
+      wait(gap.time)
+    }
+
+    end_hitches()
+    expect recorder.wait_for_exit(1s) == 0
+    expect recorded_events().last() == :end
+    expect json.parse(run_command("report run -b 1M --json").stdout).at("is_complete").bool()
+  })
+}
+
+test "a stop that comes as soon as the recording exists leaves it complete" {
+  with_game(() => {
+    sim.set_max_delay(0ms)
+    scenarios.set_disk_fault(:slow(1s))
+    recorder = start_recording()
+    while read_file("run") is none { wait(1ms) }
+    stop(recorder, each(Stop.all))
+    expect recorder.wait_for_exit(5s) == 0
+    expect recorded_events().last() == :end
+  })
+}
+
 test "a signal finishes the recording, which then survives a power cut" {
   with_game(() => {
     recorder = start_recording()
