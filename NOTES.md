@@ -20,6 +20,7 @@ None.
 14. `--top` changes no verdict or exit code, and no amount in a region's own row.
 15. A window that's open at a mark or a complete recording's end is either read, or shown as unread.
 16. The count of unread windows changes no amount, verdict, list of files or exit code.
+17. Once recording has begun, the end of input, SIGINT, SIGTERM or SIGHUP leaves a complete recording, however and whenever it comes, so long as the disk takes it.
 
 ## Other rules
 - `report`'s budget is about touched memory, with loaded memory shown beside it. `plan`'s `--memory` is about loaded memory.
@@ -34,7 +35,8 @@ None.
 - The windows of a sweep share one clear. A mark begins a new sweep at once.
 - A window is open from the end of its sweep's clear until it has been read. The end of input lets a clear or a reading finish. A signal abandons a clear, which leaves no window to read, or a reading, which is then taken again as the last one.
 - Input that can't be read, as after the terminal is closed, counts as ended. `record` says why, and exits with 0.
-- Play ends at the stop, so the time that the last reading takes isn't counted as played. A further Ctrl-C during it is ignored.
+- Play ends at the stop, so the time that the last reading takes isn't counted as played.
+- Recording has begun once its file exists. After the first stop, any further SIGINT, SIGTERM or SIGHUP is ignored. So is one that was ignored when `record` started, as under `nohup`.
 - If the game's mappings change as they're listed, so that two of them overlap, the window is read again until they don't. Once a mark has cut it, that's with the last reading's limits, and the next sweep waits for it.
 - An undersampled scene is still over budget if one of its windows is. Its valid windows count toward what's cold throughout.
 - A region is all the mappings of one path or kernel name, such as `[heap]`. An unnamed mapping is known by its start address, so it's a new region if that moves.

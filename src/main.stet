@@ -8,6 +8,7 @@ import json
 import settings
 import sockets
 import system
+import tasks
 import ./findings { Doubt }
 import ./game { Game, Pid }
 import ./history
@@ -126,6 +127,15 @@ fn record(pid: Pid, out: Path, windows_ms: Lengths, scene: Str) -> u8 {
   0
 }
 
+// A signal is an ordinary way to finish a recording, so it only cancels the work. With
+// `sockets.until_signal`, a second Ctrl-C or the end of the grace period would kill the recorder.
+fn cancel_at_signal(work: fn() -> u8) -> u8 {
+  // This is never released, so that a late signal can't change the exit code. `caught` leaves out
+  // those that were ignored at startup, as under nohup.
+  :held(_, caught) = Signals.catch([:int, :term, :hup], mutes: true, ms: 0) else return work()
+  sockets.receive_signals(caught, signals => tasks.cancel_when(work, () => { _ = signals.next() }))
+}
+
 fn report(file: cli.File, options: Report) -> u8 {
   claim before findings.judge(judged, budget, min_windows) {
     last Playtest.load returned loaded
@@ -215,14 +225,9 @@ fn main() -> u8 {
 
   command = cli.read<Command>("touched") catch e { return cli.report(e) }
   match command {
-    :record(pid, options) => {
-      // A signal is an ordinary way to finish a recording.
-      (exit_code, _) = sockets.until_signal([:int, :term, :hup], 30s, () => {
-        record(pid, options.out.path(), window_lengths(options.windows), options.scene)
-      })
-
-      exit_code
-    }
+    :record(pid, options) => cancel_at_signal(() => {
+      record(pid, options.out.path(), window_lengths(options.windows), options.scene)
+    })
     :report(file, options) => report(file, options)
     :plan(files, options) => plan(files, options)
   }

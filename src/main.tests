@@ -598,7 +598,7 @@ test "a last reading that overlaps or is slow is still taken, despite another st
     }
 
     stop(recorder, each(Stop.all))
-    wait(210ms)  // A second Ctrl-C that came sooner would be taken for the first.
+    wait(210ms)
     stop(recorder, each(:int, :term, :hup))
     wait(10ms)
     scenarios.set_disk_fault(:ok)
@@ -652,6 +652,7 @@ test "any stops, however far apart and whatever they interrupt, leave a complete
     }
 
     end_hitches()
+    wait(1s)  // After a long stall, the fake disk takes up to this long to go on.
     expect recorder.wait_for_exit(1s) == 0
     expect recorded_events().last() == :end
     expect json.parse(run_command("report run -b 1M --json").stdout).at("is_complete").bool()

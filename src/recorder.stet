@@ -1,7 +1,6 @@
 // Measures a game in sweeps. A sweep clears the flags once, and reads them back as each window's
 // length is reached, so its windows all begin together and each includes the shorter ones.
 import cores
-import sockets
 import tasks
 import ./game { Game }
 import ./marks { Marks }
@@ -182,7 +181,7 @@ pub fn record(game: Game, path: Path, windows_ms: Lengths, first_scene: Str) -> 
 
   header = Header { program: game.program, pid: game.pid, windows_ms, first_scene }
   var recorder = Recorder {
-    writer: Writer.create(path, header),
+    writer: tasks.uncanceled(forever, () => Writer.create(path, header)),
     marks: Marks.new(first_scene),
     began: Clock.monotonic(),
   }
@@ -194,8 +193,7 @@ pub fn record(game: Game, path: Path, windows_ms: Lengths, first_scene: Str) -> 
       some(Ending.stopped)  // Ctrl-C interrupted a call.
     } else continue
 
-    // A second Ctrl-C would kill the recorder, and leave the recording without its end.
-    sockets.ignore_signals([:int], () => recorder.finish(game, ending))
+    recorder.finish(game, ending)
     return ending
   }
 }

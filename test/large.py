@@ -4,6 +4,7 @@
 import json
 import mmap
 import os
+import signal
 import subprocess
 import time
 from pathlib import Path
@@ -42,6 +43,17 @@ recorder.stdin.close()
 assert recorder.wait() == 0
 assert report("wide", "--top", "100000").count("(cold)") > 59_000
 assert plan("wide", "--memory", "1M", exit_code=1)["scenes"][0]["after"] > 60_000 * 4096
+
+# A list that's this long is slow to read, and a tester may press Ctrl-C all the while.
+command = [PROGRAM, "record", str(os.getpid()), "-o", "impatient", "-w", "1ms"]
+recorder = subprocess.Popen(command, stdin=subprocess.PIPE, stderr=subprocess.PIPE)
+assert recorder.stderr.readline().startswith(b"recording")
+time.sleep(0.05)
+while recorder.poll() is None:
+    recorder.send_signal(signal.SIGINT)
+    time.sleep(0.001)
+assert recorder.returncode == 0, recorder.returncode
+assert json.loads(report("impatient", "--json", exit_code=3))["is_complete"]
 
 lengths = [100, 300, 1000, 3000, 10_000]
 regions = {f"/game/{n}.pak": {"loaded": 8192, "touched": n % 2 * 4096} for n in range(1500)}
