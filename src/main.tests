@@ -671,6 +671,18 @@ test "a stop that comes as soon as the recording exists leaves it complete" {
   })
 }
 
+// SIGTERM to the recorder's group reaches dd too, if that's just starting, and can end it first.
+test "a signal that ends a clear before the recorder sees it still finishes the recording" {
+  with_game(() => {
+    recorder = record_for(40)
+    set_clear_time(15ms, exit_code: 143)
+    wait(26ms)
+    recorder.signal(:term)
+    expect recorder.wait_for_exit(1s) == 0
+    expect recorded_events()[3..] == [:clear, :end]
+  })
+}
+
 test "a signal finishes the recording, which then survives a power cut" {
   with_game(() => {
     recorder = start_recording()
