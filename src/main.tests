@@ -683,6 +683,25 @@ test "a signal that ends a clear before the recorder sees it still finishes the 
   })
 }
 
+type Failure = clear_fails | unreadable | malformed
+
+test "a stop leaves a complete recording, whatever fails in the clear or reading that it meets" {
+  with_game(() => {
+    recorder = start_recording()
+    wait(1.5s)
+    failure = each(Failure.all)
+    if failure is :clear_fails { set_clear_time(1s, exit_code: 1) } else { obstruct(:stalled) }
+    wait(2s)
+    stop(recorder, each(Stop.all))
+    wait(100ms)
+    scenarios.set_disk_fault(:ok)
+    if failure is :unreadable { obstruct(:unreadable) }
+    if failure is :malformed { obstruct(:malformed) }
+    expect recorder.wait_for_exit(2s) == 0
+    expect run_command("report run -b 1M").stdout.contains("(1 window unread)\n")
+  })
+}
+
 test "a signal finishes the recording, which then survives a power cut" {
   with_game(() => {
     recorder = start_recording()
