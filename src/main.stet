@@ -116,6 +116,7 @@ fn record(pid: Pid, out: Path, windows_ms: Lengths, scene: Str) -> u8 {
     return report_error(match e {
       game.Problem(problem) => describe(problem, pid)
       io.Error(failure) => failure.unquoted()
+      recording.NotWritten(lost) => lost.failure.unquoted()
       exec.RunError(failure) => "can't clear the page flags: {failure}"
       smaps.Malformed(failure) => "can't understand what the kernel reported: {failure.line}"
       memory.TooMuchMemory(_) => "the kernel reported more memory than a process can have"

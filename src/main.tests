@@ -687,18 +687,37 @@ type Failure = clear_fails | unreadable | malformed
 
 test "a stop leaves a complete recording, whatever fails in the clear or reading that it meets" {
   with_game(() => {
+    sim.set_max_delay(0ms)
     recorder = start_recording()
-    wait(1.5s)
+    wait(2.99s)  // A reading is about to begin, and then a clear.
     failure = each(Failure.all)
-    if failure is :clear_fails { set_clear_time(1s, exit_code: 1) } else { obstruct(:stalled) }
-    wait(2s)
+    match failure {
+      :clear_fails => set_clear_time(1s, exit_code: 1)
+      :unreadable => obstruct(:unreadable)
+      :malformed => obstruct(:malformed)
+    }
+
+    if failure is not :clear_fails { scenarios.set_disk_fault(:stalled("/proc/7/stat")) }
+    wait(500ms)
     stop(recorder, each(Stop.all))
     wait(100ms)
     scenarios.set_disk_fault(:ok)
-    if failure is :unreadable { obstruct(:unreadable) }
-    if failure is :malformed { obstruct(:malformed) }
     expect recorder.wait_for_exit(2s) == 0
     expect run_command("report run -b 1M").stdout.contains("(1 window unread)\n")
+  })
+}
+
+test "a stop doesn't pass off a recording as complete if the disk lost a line of it" {
+  with_game(() => {
+    recorder = start_recording()
+    wait(1.5s)
+    scenarios.set_disk_fault(:full)
+    recorder.type_text("cave\n")
+    wait(20ms)
+    scenarios.set_disk_fault(:ok)
+    stop(recorder, each(Stop.all))
+    expect recorder.wait_for_exit(1s) == 2 and recorder.stderr().contains("touched: run: ")
+    expect run_command("report run -b 1M").stderr.contains("the recording was cut short")
   })
 }
 

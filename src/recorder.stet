@@ -53,6 +53,16 @@ fn Recorder.wait_until(edit self, deadline: MonotonicTime) -> Bool {
   false
 }
 
+// A signal that's sent to several processes can end dd before it reaches the recorder.
+const stop_delay = 250ms
+
+// Returns whether a stop has come, or is just about to.
+fn Recorder.wait_for_stop(edit self) -> Bool {
+  deadline = Clock.monotonic() + stop_delay
+  while @wait_until(deadline) {}
+  @should_stop()
+}
+
 // The next scene or the tester is waiting for a discarded window, so it isn't tried for ever.
 const discarded_reading_limit = 5s
 const discarded_reading_tries = 50
@@ -179,6 +189,9 @@ pub fn record(game: Game, path: Path, windows_ms: Lengths, first_scene: Str) -> 
     disk_failed() or Game.clear_flags failed _ or Game.read_flags failed _
   }
 
+  // The game can't either, if there's a stop by then.
+  claim if fails { disk_failed() or last Recorder.wait_for_stop returned false }
+
   header = Header { program: game.program, pid: game.pid, windows_ms, first_scene }
   var recorder = Recorder {
     writer: tasks.uncanceled(forever, () => Writer.create(path, header)),
@@ -189,8 +202,8 @@ pub fn record(game: Game, path: Path, windows_ms: Lengths, first_scene: Str) -> 
   Log.line("recording {game.program}. Enter a name at each scene change, and Ctrl-D to stop")
   loop {
     ending = recorder.sweep(game, windows_ms) catch e {
-      if not tasks.is_canceled() { fail e }
-      some(Ending.stopped)  // Ctrl-C interrupted a call.
+      if e is recording.NotWritten(_) or not recorder.wait_for_stop() { fail e }
+      some(Ending.stopped)
     } else continue
 
     recorder.finish(game, ending)

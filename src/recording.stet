@@ -47,8 +47,13 @@ pub fn Writer.create(path: Path, header: Header) -> Writer {
   Writer { file }
 }
 
+// A part of the line may have been written, so nothing can follow it.
+pub data NotWritten { failure: io.Error }
+
 // This doesn't sync, since a slow disk would then stretch the windows.
-pub fn Writer.add(self, event: Event) { @file.add(json.encode(event) + "\n") }
+pub fn Writer.add(self, event: Event) {
+  @file.add(json.encode(event) + "\n") catch failure { fail NotWritten { failure } }
+}
 
 pub fn Writer.sync(self) { @file.sync() }
 
