@@ -785,6 +785,16 @@ test "nothing is recorded of a game that's gone, exiting or replaced" {
   })
 }
 
+test "play ends when the game exits, and not when its window would have" {
+  with_game(() => {
+    recorder = start_command("record 7 -o run")
+    wait(3.5s)
+    end_game(each(GameEnd.all))
+    expect recorder.wait_for_exit(500ms) == 0
+    expect run_command("report run -b 1M").stdout.contains("Played for 3.5s in 1 visit.")
+  })
+}
+
 fn refusal(message: Str) -> CommandResult {
   CommandResult { exit_code: 2, stderr: "touched: {message}\n" }
 }
