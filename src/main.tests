@@ -795,6 +795,31 @@ test "play ends when the game exits, and not when its window would have" {
   })
 }
 
+type Tenths = Int where 0 <= it <= 60
+type WindowTenths = List<Tenths> where 1 <= it.size <= 3
+
+test "whatever the windows and the clears, the recording ends within half a second of the game" (
+  windows: WindowTenths,
+  clear_tenths: Tenths,
+  played_tenths: Tenths,
+  how: GameEnd,
+) {
+  with_game(() => {
+    sim.set_max_delay(0ms)
+    lengths = windows.map(tenths => "-w {50 + tenths * 100}ms").join(" ")
+    recorder = start_command("record 7 -o run {lengths}")
+    while not recorder.stderr().contains("recording") { wait(1ms) }
+    set_clear_time(Duration.from_ms(clear_tenths * 100))
+    played_ms = played_tenths * 100
+    wait(Duration.from_ms(played_ms))
+    end_game(how)
+    expect recorder.wait_for_exit(500ms) == 0 and recorder.stderr().contains("the game has ended")
+    expect timed_events().last() is some(last)
+      and last.what is :end
+      and played_ms <= last.at_ms <= played_ms + 500
+  })
+}
+
 fn refusal(message: Str) -> CommandResult {
   CommandResult { exit_code: 2, stderr: "touched: {message}\n" }
 }
