@@ -36,7 +36,7 @@ None.
 - A window is open from the end of its sweep's clear until it has been read. The end of input lets a clear or a reading finish. A signal abandons a clear, which leaves no window to read, or a reading, which is then taken again as the last one.
 - Input that can't be read, as after the terminal is closed, counts as ended. `record` says why, and exits with 0.
 - A clear or a reading that fails is an error, and leaves the recording cut short, unless a stop has come by a quarter of a second later.
-- Play ends at the stop, so the time that the last reading takes isn't counted as played.
+- Play ends at the stop, so the time that the last reading takes isn't counted as played. Or it ends when the game's exit is seen, which is within half a second unless a reading is under way.
 - Recording has begun once its file exists. After the first stop, any further SIGINT, SIGTERM or SIGHUP is ignored. So is one that was ignored when `record` started, as under `nohup`.
 - If the game's mappings change as they're listed, so that two of them overlap, the window is read again until they don't. Once a mark has cut it, that's with the last reading's limits, and the next sweep waits for it.
 - An undersampled scene is still over budget if one of its windows is. Its valid windows count toward what's cold throughout.

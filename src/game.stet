@@ -1,6 +1,7 @@
 // The running game, as the kernel shows it in /proc.
 import exec
 import io
+import tasks
 import ./memory { Snapshot }
 import ./smaps
 
@@ -80,27 +81,46 @@ fn running_thread(folder: Path) -> Thread? {
 
 fn Thread.is_running(self) -> Bool { running_thread(@folder)?.start_time == @start_time }
 
+fn Game.thread_ids(self) -> List<Text> {
+  folder: Path = "/proc/{@pid}/task"
+  io.list_names(folder) catch e {
+    if io.exists(folder) { fail e }
+    []
+  }
+}
+
 // Returns none if the game has ended. Its first thread may end long before that.
 fn Game.oldest_thread(self) -> Thread? {
   process: Path = "/proc/{@pid}"
   status = try read_status(process)
   if status.start_time != @start_time { return none }
   if status.mapped_bytes > 0 { return Thread { folder: process, start_time: @start_time } }
-  ids = io.list_names("{process}/task") catch e {
-    if io.exists("{process}/task") { fail e }
-    return none
-  }
-
-  threads = ids.filter_map(id => running_thread("{process}/task/{id}"))
+  threads = @thread_ids().filter_map(id => running_thread("{process}/task/{id}"))
   threads.min_by(thread => thread.start_time)
 }
 
-// Calls `use` on a thread's folder, and returns none if the game has ended. If that thread exits
+// How often to look for an exit, while waiting for something else.
+pub const exit_check_interval = 50ms
+
+// A thread can start another and exit while the list is gone through, so one look can miss them
+// both. This is asked too often to risk that, so the list also has to stay the same.
+pub fn Game.has_ended(self) -> Bool {
+  if @oldest_thread() is not none { return false }
+  ids = @thread_ids()
+  @oldest_thread() is none and @thread_ids() == ids
+}
+
+// An error is left for the next call on the thread to report.
+fn Thread.wait_for_exit(self) {
+  while tasks.sleep(exit_check_interval) is :woke and (@is_running() catch _ { true }) {}
+}
+
+// Calls `use` on a thread, and returns none if the game has ended. If that thread exits
 // meanwhile, the kernel may skip a clear or cut a list short with no error, so this tries another.
-fn Game.through_thread<R: Owned, E>(self, use: fn(Path) -> R fails E) -> R? {
+fn Game.through_thread<R: Owned, E>(self, use: fn(Thread) -> R fails E) -> R? {
   loop {
     thread = try @oldest_thread()
-    answer = use(thread.folder) catch e {
+    answer = use(thread) catch e {
       if thread.is_running() { fail e }
       continue
     }
@@ -115,10 +135,13 @@ fn Game.through_thread<R: Owned, E>(self, use: fn(Path) -> R fails E) -> R? {
 // the CPU won't set one again while it has that page in its TLB, so the busiest pages would read as
 // untouched. The 4 is there because it makes the kernel flush the TLB.
 pub fn Game.clear_flags(self) -> Bool {
-  outcome = @through_thread(folder => {
-    path: Path = "{folder}/clear_refs"
+  outcome = @through_thread(thread => {
+    path: Path = "{thread.folder}/clear_refs"
     start = exec.Start { input_permit: exec.any_input() }
-    exec.run("dd bs=1 status=none of={exec.any_argument(path)}", start, input: "14")
+    tasks.cancel_when(
+      () => exec.run("dd bs=1 status=none of={exec.any_argument(path)}", start, input: "14"),
+      () => thread.wait_for_exit(),
+    )
   }) else return false
 
   if outcome.output_if_ok() is none { fail Problem.not_cleared(outcome.error.trim().utf8_lossy()) }
@@ -127,5 +150,5 @@ pub fn Game.clear_flags(self) -> Bool {
 
 // Returns none if the game has ended.
 pub fn Game.read_flags(self) -> Snapshot? {
-  smaps.parse(try @through_thread(folder => io.read("{folder}/smaps")))
+  smaps.parse(try @through_thread(thread => io.read("{thread.folder}/smaps")))
 }

@@ -755,7 +755,7 @@ test "a game that ends during a clear finishes the recording, though the clear f
     wait(2s)
     end_game(each(GameEnd.all))
     expect recorder.wait_for_exit(1s) == 0 and recorder.stderr().contains("the game has ended")
-    expect recorded() == "clear@0 read1000@10 read3000@30 clear@30 end@40"
+    expect recorded() == "clear@0 read1000@10 read3000@30 clear@30 end@35"
   })
 }
 
@@ -781,7 +781,7 @@ test "nothing is recorded of a game that's gone, exiting or replaced" {
     wait(1.5s)
     end_game(each(GameEnd.all))
     expect recorder.wait_for_exit(2s) == 0 and recorder.stderr().contains("the game has ended")
-    expect recorded() == "clear@0 read1000@10 end@30"
+    expect recorded() == "clear@0 read1000@10 end@15"
   })
 }
 

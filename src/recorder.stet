@@ -2,7 +2,7 @@
 // length is reached, so its windows all begin together and each includes the shorter ones.
 import cores
 import tasks
-import ./game { Game }
+import ./game { Game, exit_check_interval }
 import ./marks { Marks }
 import ./memory { Snapshot }
 import ./recording { Event, Header, LastReading, Lengths, Mark, Millis, Reading, What, Writer }
@@ -51,6 +51,16 @@ fn Recorder.wait_until(edit self, deadline: MonotonicTime) -> Bool {
   }
 
   false
+}
+
+// Like `wait_until`, but returns none as soon as the game has ended.
+fn Recorder.play_until(edit self, game: Game, deadline: MonotonicTime) -> Bool? {
+  loop {
+    next_check = min(deadline, Clock.monotonic() + exit_check_interval)
+    if @wait_until(next_check) { return true }
+    if next_check == deadline or @should_stop() { return false }
+    if game.has_ended() { return none }
+  }
 }
 
 // A signal that's sent to several processes can end dd before it reaches the recorder.
@@ -129,7 +139,8 @@ fn Recorder.sweep(edit self, game: Game, windows_ms: Lengths) -> Ending? {
   var windows_read = 0
   while @has_open_window {
     window_ms = windows_ms[windows_read]
-    var changed_before = @wait_until(cleared + Duration.from_ms(window_ms))
+    var changed_before =
+      @play_until(game, cleared + Duration.from_ms(window_ms)) else return :game_ended
     if @should_stop() { return :stopped }
     memory = game.read_flags() catch smaps.Overlapping(_) {
       // Reading leaves the flags as they are, so the same window can be read again.
@@ -186,7 +197,10 @@ pub fn record(game: Game, path: Path, windows_ms: Lengths, first_scene: Str) -> 
   // Only the disk or the game can keep a recording from its end, whatever becomes of the input.
   claim if succeeds { last Writer.add(_, event) returned _ and event.what is :end }
   claim if fails {
-    disk_failed() or Game.clear_flags failed _ or Game.read_flags failed _
+    disk_failed()
+      or Game.clear_flags failed _
+      or Game.read_flags failed _
+      or Game.has_ended failed _
   }
 
   // The game can't either, if there's a stop by then.

@@ -29,8 +29,8 @@ game = subprocess.Popen(
 worker = int(game.stdout.readline())
 
 
-def record(pid, out):
-    command = [PROGRAM, "record", str(pid), "-o", out, "-w", "20ms"]
+def record(pid, out, *options):
+    command = [PROGRAM, "record", str(pid), "-o", out, "-w", "20ms", *options]
     return subprocess.Popen(command, stdin=subprocess.PIPE)
 
 
@@ -67,3 +67,27 @@ wait_for_windows()
 game.stdin.write(b"\n")
 assert recorder.wait(30) == 0 and game.wait() == 0
 assert windows() == Path("run").read_text().count('"reading"')
+
+# After a line of input, each of this game's threads starts the next one and exits.
+RELAY = """
+import ctypes, threading, time
+def relay():
+    time.sleep(0.001)
+    threading.Thread(target=relay).start()
+input()
+threading.Thread(target=relay).start()
+ctypes.CDLL(None).pthread_exit(None)
+"""
+
+# The looks for its exit during a long window mustn't miss them all, or miss the exit.
+game = subprocess.Popen([sys.executable, "-c", RELAY], stdin=subprocess.PIPE, bufsize=0)
+try:
+    Path("run").unlink()
+    recorder = record(game.pid, "run", "-w", "10m")
+    wait_until(lambda: windows() == 1)
+    game.stdin.write(b"\n")
+    time.sleep(3)
+    assert recorder.poll() is None, "the recording ended before the game did"
+finally:
+    game.kill()
+assert recorder.wait(30) == 0
