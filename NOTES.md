@@ -28,12 +28,13 @@ None.
 - A scene is short if it has fewer than three valid windows of the longest length, unless `--min-windows` says otherwise.
 - The scene that's entered gets no warning from the window before it. In a plan too, a window that a mark cuts protects only the scene in which it began.
 - A table that leaves regions out ends with a row for them, such as `1,998 more regions`. It's last whatever its size, doesn't count toward `--top`, and is never labelled cold. It has `-` under a length if no valid window of that length had any of them.
-- Pages are counted by mapping. So they can count twice or be missed, as README.md lists, which are exceptions to rule 6 and can tip a verdict.
+- Pages are counted by mapping. So they can count twice or be missed, as README.md lists, which are exceptions to rule 6 and can tip a verdict. So is use that the kernel's flags don't show.
 - Recordings have no checksums.
+- The note of unread windows is only in the first table, and not in a scene's own heading.
 - A scene change happens when its line arrives. Naming the current scene again is a change too, and visits to scenes of the same name are pooled.
 - An empty line marks a scene called `scene N`, where it's the Nth mark, or the next number that no earlier scene has. The first scene is `start` unless `--scene` names it.
 - The windows of a sweep share one clear. A mark begins a new sweep at once.
-- A window is open from the end of its sweep's clear until it has been read. The end of input lets a clear or a reading finish. A signal abandons a clear, which leaves no window to read, or a reading, which is then taken again as the last one.
+- A window is open from the end of its sweep's clear until it has been read. The end of input lets a clear or a reading finish. A signal abandons a clear, which then counts as an unread window, or a reading, which is then taken again as the last one.
 - Input that can't be read, as after the terminal is closed, counts as ended. `record` says why, and exits with 0.
 - A clear or a reading that fails is an error, and leaves the recording cut short, unless a stop has come by a quarter of a second later.
 - Play ends at the stop, so the time that the last reading takes isn't counted as played. Or it ends when the game's exit is seen, which is within half a second unless a reading is under way.
@@ -43,11 +44,11 @@ None.
 - A region is all the mappings of one path or kernel name, such as `[heap]`. An unnamed mapping is known by its start address, so it's a new region if that moves.
 - A byte of a name that isn't UTF-8 is shown as an escape, such as `\x{8a}`. In JSON it's the character U+10FE00 plus that byte.
 - Loaded means in RAM or in swap. A mapping with no pages yet isn't listed. A cold region's size is the least that any valid window had loaded, and other loaded sizes are the most.
-- Shared memory has a path, but is listed as other memory and not as a file.
+- Shared memory has a path, but is listed as other memory and not as a file, if that path begins with /memfd:, /SYSV or /dev/.
 - K, M and G in a budget are powers of 1,024, and a scene that touches exactly the budget is within it.
 - `--json` prints one line, in the form of src/golden/report.json, or of those in src/golden/plans/. Every member is always there, and is null if no valid window measured it. An undersampled scene that isn't over budget has the verdict `unknown`.
 - A recording ends before an unfinished last line, or one in which a power cut left zeros. Any other damaged line makes the report fail, and so does an event with an unknown member.
-- A thread's id stands for its process, and a game has ended when its last thread has.
+- A thread's id stands for its process, and a game has ended when its last thread has. README.md's limits say when that can be mistaken.
 - A process can have one recorder at a time, whoever runs it. The lock is the empty folder /tmp/touched-PID, which is left there.
 - `plan` reads every recording even after an error, and prints a line for each that's at fault. One that differs from the first good one, or repeats an earlier one, is named along with that one.
 - Recordings have the same window lengths if their headers list the same ones, in any order. To have the same bytes, they have to match past a cut too, so a recording and a shorter copy of it are pooled.

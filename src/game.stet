@@ -115,8 +115,8 @@ fn Thread.wait_for_exit(self) {
   while tasks.sleep(exit_check_interval) is :woke and (@is_running() catch _ { true }) {}
 }
 
-// Calls `use` on a thread, and returns none if the game has ended. If that thread exits
-// meanwhile, the kernel may skip a clear or cut a list short with no error, so this tries another.
+// Calls `use` on a thread, and returns none if the game has ended. If that thread exits meanwhile,
+// the kernel may skip a clear or cut a list short with no error, so this tries another.
 fn Game.through_thread<R: Owned, E>(self, use: fn(Thread) -> R fails E) -> R? {
   loop {
     thread = try @oldest_thread()
