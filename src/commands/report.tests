@@ -1,0 +1,280 @@
+// `report`: its exit codes, what it prints and what it refuses.
+import json
+import server/scenarios { CommandResult, run_command, start_command, wait, write_file }
+import ../memory
+import ../recording { What }
+import ../samples { mapping }
+import ./kernel { with_game }
+import ./outcomes { error_lines, expected_report, not_judged, refusal, report_on }
+import ./recordings {
+  Place, Regions, enter, in_mib, mib, recording_of, sample_recording, steady, sweeps,
+  two_length_sweeps, visit,
+}
+import ./tester { finish, start_recording, verdicts }
+
+with scenarios
+
+// It has spaces only for the reader's sake.
+const sample_report: Str = embed "../golden/report.json"
+
+test "report exits with 1 just when a scene is over the budget" {
+  with_game(() => {
+    recorder = start_recording()
+    wait(1.5s)
+    finish(recorder)
+    expect run_command("report run --budget 1M").exit_code == 3
+    over = run_command("report run --budget 1048575 --json")
+    expect over.exit_code == 1
+    expect json.parse(over.stdout).at("scenes").item(0).at("verdict").text() == "over_budget"
+  })
+}
+
+test "a recording with an undersampled scene doesn't pass" {
+  with_game(() => {
+    played = recording_of(sweeps([4, 40, 5]) + visit("boss", [30, 30]) + [:end])
+    expect report_on(played) == not_judged("short-boss.txt", ["undersampled: boss"])
+  })
+}
+
+test "a zero byte doesn't get an over-budget recording passed" {
+  with_game(() => {
+    played = recording_of(sweeps([4, 40, 5]) + visit("boss", [60, 60, 60]) + [:end])
+    expect report_on(played).exit_code == 1
+    expect report_on(played.replace("mark", "m\u{0}rk"), "--json")
+      == not_judged("zero-byte.json", ["the recording was cut short"])
+  })
+}
+
+test "a recording with no windows doesn't pass" {
+  with_game(() => {
+    expect report_on(recording_of([:end]), "--json")
+      == not_judged("no-windows.json", ["undersampled: menu", "no scene was judged"])
+    expect report_on(recording_of([:end]), "--json --allow-short menu")
+      == not_judged("no-windows.json", ["no scene was judged"])
+  })
+}
+
+test "short scenes can be excused, and so can one that wasn't played" {
+  with_game(() => {
+    events = sweeps([4, 40, 5]) + visit("loading", [9]) + visit("cave", [20, 21, 22])
+    played = recording_of(events + visit("credits", []) + [:end])
+    expect report_on(played, "--allow-short loading --allow-short credits --allow-short pause")
+      == CommandResult { exit_code: 0, stdout: expected_report("excused.txt") }
+  })
+}
+
+test "only the scene of exactly that name is excused" {
+  with_game(() => {
+    events = sweeps([4, 40, 5]) + visit("loading", [9]) + visit("loading2", [9]) + [:end]
+    expect report_on(recording_of(events), "--json --allow-short loading")
+      == not_judged("similar-name.json", ["undersampled: loading2"])
+  })
+}
+
+test "excused scenes don't pass by having enough windows between them" {
+  with_game(() => {
+    played = recording_of(sweeps([4, 4]) + visit("loading", [9, 9]) + [:end])
+    expect report_on(played, "--json --allow-short menu --allow-short loading")
+      == not_judged("all-short.json", ["no scene was judged"])
+  })
+}
+
+test "an excused scene can be over the budget, even in a recording that was cut short" {
+  with_game(() => {
+    played = recording_of(sweeps([4, 40, 5]) + visit("loading", [41]))
+    expect report_on(played, "--json --allow-short loading")
+      == CommandResult { exit_code: 1, stdout: expected_report("short-and-over.json") }
+  })
+}
+
+test "an undersampled scene is named in full, and escaped as in the report" {
+  long_name = "cave".repeat(500)
+  (name, shown) = each(
+    ("dark cave", "dark cave"),
+    ("a\nb\u{1b}[31m\u{10fee8}", `a\x0ab\x1b[31m\x{e8}`),
+    (`{"a`, `\x7b"a`),
+    (long_name[..], long_name[..]),
+  )
+  with_game(() => {
+    outcome = report_on(recording_of(sweeps([4, 4, 4]) + visit(name, []) + [:end]))
+    expect outcome.stderr == "touched: undersampled: {shown}\n"
+    expect outcome.stdout.contains("\n== {shown}: undersampled ==\n")
+  })
+}
+
+type WindowCount = Int where 0 <= it <= 4
+type Visits = List<(Place, WindowCount)> where it.size <= 4
+
+test "the exit code and the reasons for it match a model" (
+  visits: Visits,
+  over_in: Place?,
+  excused: List<Place>,
+  is_complete: Bool,
+) {
+  var events = List<What>(), windows = Map.of_pairs([(Place.menu, 0)])
+  for (place, count) in visits {
+    events += visit(place.name, List.filled(count, if over_in == place { 41 } else { 40 }))
+    windows.get_or_insert(place, 0) += count
+  }
+
+  var reasons = List<Text>()
+  if is_complete { events.push(:end) } else { reasons.push("the recording was cut short") }
+  for place, count in windows {
+    if count < 3 and not excused.has(place) { reasons.push("undersampled: {place.name}") }
+  }
+
+  if windows.all((_, count) => count < 3) { reasons.push("no scene was judged") }
+  is_over = windows.any((place, count) => over_in == place and count > 0)
+  with_game(() => {
+    options = excused.map(place => "--allow-short {place.name}").join(" ")
+    outcome = report_on(recording_of(events), options)
+    expect outcome.exit_code == if is_over { 1 } else if reasons.is_empty() { 0 } else { 3 }
+    expect outcome.stderr == if is_over { "" } else { error_lines(reasons) }
+  })
+}
+
+// The recording is written out too, since a later release has to read today's recordings.
+test "the JSON report has every member, with null for what no valid window measured" {
+  with_game(() => {
+    write_file("run", sample_recording)
+    found = run_command("report run -b 500 --min-windows 1 --top 1 --json")
+    expect found
+      == CommandResult { exit_code: 1, stdout: sample_report.words().list().join("") + "\n" }
+  })
+}
+
+test "files whose names differ only in bytes that aren't UTF-8 are told apart" {
+  with_game(() => {
+    text = mapping("1000", "/game/Y.pak", 8, 8) + mapping("2000", "/game/Z.pak", 2048, 0)
+    write_file("/proc/7/smaps", text.bytes.replace("Y", [0x90]).replace("Z", [0x8a]))
+    recorder = start_recording()
+    wait(3.5s)
+    finish(recorder)
+    report = run_command("report run -b 1M --min-windows 1").stdout
+    expect report.contains("Files cold throughout:\n  2.0 MiB  /game/\\x\{8a}.pak\n")
+    expect report.contains("8.0 KiB  /game/\\x\{90}.pak\n")
+  })
+}
+
+test "scenes whose names differ only in bytes that aren't UTF-8 are told apart" {
+  with_game(() => {
+    recorder = start_command("record 7 -o run -w 1s", piped_input: [0xe8, 10, 0xe9, 10])
+    expect recorder.wait_for_exit(1s) == 0
+    expect verdicts().size == 3
+    report = run_command("report run -b 1M").stdout
+    expect report.contains(each(`== \x{e8}: `, `== \x{e9}: `, "\n\\x\{e8}  ", "\n\\x\{e9}  "))
+  })
+}
+
+test "a list shows 15 regions, unless --top says otherwise" {
+  with_game(() => {
+    write_file(
+      "/proc/7/smaps",
+      List.filled_by(20, n => mapping("{n}000", "/{n}.pak", 4, 4)).join(""),
+    )
+    recorder = start_recording()
+    wait(1.5s)
+    finish(recorder)
+    expect run_command("report run -b 1M").stdout
+      .ends_with("\n  20.0 KiB  20.0 KiB   -  5 more regions\n")
+    expect run_command("report run -b 1M --top 2").stdout
+      .ends_with("\n  72.0 KiB  72.0 KiB   -  18 more regions\n")
+  })
+}
+
+test "a report that can't be printed is an error, and not a verdict" {
+  with_game(() => {
+    write_file("run", sample_recording)
+    reporter = start_command("report run -b {each(500, 600)}", has_piped_output: true)
+    reporter.close_output()
+    expect reporter.wait_for_exit(1s) == 2 and reporter.stderr().contains("report is incomplete")
+  })
+}
+
+test "report refuses a missing or damaged recording, and a bad budget" {
+  with_game(() => {
+    expect run_command("report run -b 1M") == refusal("run: no such file or folder")
+    write_file("run", "")
+    expect run_command("report run -b 1M") == refusal("run: line 1: it isn't a recording")
+    write_file("run", concat([
+      `{"program":"game","pid":7,"windows_ms":[100],"first_scene":"menu"}`,
+      "\n",
+      `{"at_ms":9,"what":{"type":"clear"}}`,
+      "\n",
+      `{"at_ms":8,"what":{"type":"end"}}`,
+      "\n",
+    ]))
+    expect run_command("report run -b 1M")
+      == refusal("run: line 3: its time is before the last event's")
+    expect run_command("report run -b lots").stderr.contains("has to be a size")
+  })
+}
+
+fn forest_touching(heap: Int, level: Int, music: Int) -> Regions {
+  [
+    ("[heap]", 64, heap),
+    ("/game/movies.pak", 32, 0),
+    ("/game/level.pak", 16, level),
+    ("/game/music.pak", 8, music),
+  ]
+}
+
+fn forest_sweeps() -> List<What> {
+  two_length_sweeps(3, forest_touching(10, 2, 1), forest_touching(20, 6, 3))
+}
+
+test "a table ends with a row for any regions that it leaves out, and the JSON has none" {
+  (options, name) = each(
+    ("--top 1", "top-1.txt"),
+    ("--top 3", "top-3.txt"),
+    ("--top 4", "top-4.txt"),
+    ("--top 9223372036854775807", "top-4.txt"),
+    ("--top 1 --json", "top-1.json"),
+  )
+  with_game(() => {
+    expect report_on(recording_of(forest_sweeps() + [:end], "forest", [100, 1000]), options)
+      == CommandResult { exit_code: 0, stdout: expected_report(name) }
+  })
+}
+
+test "the last row stays last when it's the largest, and isn't labelled cold" {
+  files: Regions = [("/game/a.pak", 60, 0), ("/game/b.pak", 60, 0), ("/game/c.pak", 50, 0)]
+  with_game(() => {
+    expect report_on(recording_of(steady(3, files + [("[heap]", 64, 5)]) + [:end]), "--top 2")
+      == CommandResult { exit_code: 0, stdout: expected_report("cold-rest.txt") }
+  })
+}
+
+test "the last row goes by just its own scene's valid windows" {
+  var brief = in_mib(forest_touching(30, 12, 0)[..3], 100)
+  brief.memory.add("/game/music.pak", memory.Usage { loaded: 8 * mib, touched: mib / 2 })
+  crossed = in_mib(forest_touching(40, 16, 8) + [("/game/end.pak", 4, 4)])
+  loading = enter("loading") + [:clear, :reading(brief)]
+  events = forest_sweeps() + loading + enter("credits") + [:reading(crossed), :end]
+  with_game(() => {
+    expect report_on(recording_of(events, "forest", [100, 1000]), "--top 2")
+      == CommandResult { exit_code: 1, stdout: expected_report("short-rest.txt") }
+  })
+}
+
+test "the last row has no amount for a length whose windows had none of its regions" {
+  later: Regions = [("[heap]", 64, 20), ("/game/a.pak", 4, 4), ("/game/b.pak", 2, 1)]
+  events = two_length_sweeps(3, [("[heap]", 64, 10)], later) + [:end]
+  with_game(() => {
+    expect report_on(recording_of(events, "cave", [100, 1000]), "--top 1")
+      == CommandResult { exit_code: 0, stdout: expected_report("late-rest.txt") }
+  })
+}
+
+test "the last row doesn't add up regions that were loaded and touched in different windows" {
+  var events = List<What>()
+  for name in ["a", "b", "c"] {
+    events += steady(1, [("[heap]", 64, 5), ("/{name}.pak", 32, 30)])
+  }
+
+  with_game(() => {
+    outcome = report_on(recording_of(events + [:end]), "--top 1")
+    expect outcome.exit_code == 0
+    expect outcome.stdout.ends_with("[heap]\n  32.0 MiB  30.0 MiB  3 more regions\n")
+  })
+}
