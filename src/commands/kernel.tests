@@ -46,15 +46,6 @@ pub fn end_game(how: GameEnd) {
   }
 }
 
-// The game has 4 MiB. It changed the protection of the middle two while the kernel listed them.
-pub fn set_overlapping() {
-  write_file(
-    "/proc/7/smaps",
-    mapping("100000", "", 3072, 3072, end: "400000")
-      + mapping("200000", "", 3072, 3072, end: "500000"),
-  )
-}
-
 pub fn start_thread(id: Int) {
   for folder in ["/proc/{id}", "/proc/7/task/{id}"] {
     write_file("{folder}/stat", stat_line(id, 500 + id, 4096))
@@ -77,30 +68,44 @@ pub fn end_thread(id: Int) {
   }
 }
 
-pub type Hitch = overlap | stalled_read | slow_clear
+// All that can go wrong with a clear or a reading.
+pub type Trouble =
+  | slow_clear
+  | failed_clear
+  | stalled_read
+  | overlap
+  | unreadable
+  | malformed
+  | ended(GameEnd)
 
-pub fn begin_hitch(hitch: Hitch) {
-  match hitch {
-    :overlap => set_overlapping()
-    :stalled_read => scenarios.set_disk_fault(:stalled("/proc/7/smaps"), optional: true)
+// The game has 4 MiB. It changed the protection of the middle two while the kernel listed them.
+fn set_overlapping() {
+  write_file(
+    "/proc/7/smaps",
+    mapping("100000", "", 3072, 3072, end: "400000")
+      + mapping("200000", "", 3072, 3072, end: "500000"),
+  )
+}
+
+// The test fails if a stall holds up no read, unless it's `optional`.
+pub fn cause(trouble: Trouble, optional: Bool = false) {
+  match trouble {
     :slow_clear => set_clear_time(100ms)
+    :failed_clear => set_clear_time(1s, exit_code: 1)
+    :stalled_read => scenarios.set_disk_fault(:stalled("/proc/7/smaps"), optional: optional)
+    :overlap => set_overlapping()
+    :unreadable => remove_file("/proc/7/smaps")
+    :malformed => set_touched(4097)
+    :ended(how) => end_game(how)
   }
 }
 
-pub fn end_hitches() {
+// This doesn't bring back a game that has ended.
+pub fn end_troubles() {
   scenarios.set_disk_fault(:ok)
   set_touched(1024)
   set_clear_time(0ms)
 }
 
-pub type Obstacle = ended(GameEnd) | unreadable | malformed | overlapping | stalled
-
-pub fn obstruct(obstacle: Obstacle) {
-  match obstacle {
-    :ended(way) => end_game(way)
-    :unreadable => remove_file("/proc/7/smaps")
-    :malformed => set_touched(4097)
-    :overlapping => set_overlapping()
-    :stalled => scenarios.set_disk_fault(:stalled("/proc/7/smaps"))
-  }
-}
+// A trouble that only delays the recorder, so long as it ends.
+pub type Delay = Trouble where it is :slow_clear | :stalled_read | :overlap

@@ -3,7 +3,7 @@ import sim
 import server/scenarios { read_file, run_command, start_command, wait, write_file }
 import ../samples { mapping }
 import ./kernel {
-  GameEnd, end_game, end_thread, set_clear_time, set_touched, start_thread, with_game,
+  GameEnd, cause, end_game, end_thread, set_clear_time, set_touched, start_thread, with_game,
 }
 import ./outcomes { refusal }
 import ./tester {
@@ -17,7 +17,7 @@ test "a game that ends during a clear finishes the recording, though the clear f
   with_game(() => {
     recorder = start_recording()
     wait(1.5s)
-    set_clear_time(1s, exit_code: 1)
+    cause(:failed_clear)
     wait(2s)
     end_game(each(GameEnd.all))
     expect recorder.wait_for_exit(1s) == 0 and recorder.stderr().contains("the game has ended")
@@ -160,7 +160,7 @@ test "a clear is done again if its thread exits meanwhile, whatever dd says" {
 
 test "a game that ends during the very first clear leaves no recording" {
   with_game(() => {
-    set_clear_time(1s, exit_code: 1)
+    cause(:failed_clear)
     recorder = start_recording()
     wait(500ms)
     end_game(each(GameEnd.all))

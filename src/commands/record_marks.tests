@@ -3,10 +3,7 @@ import json
 import sim
 import server/scenarios { HostProcess, run_command, start_command, wait }
 import ../recording { Mark, What }
-import ./kernel {
-  Hitch, Obstacle, begin_hitch, end_hitches, obstruct, set_clear_time, set_overlapping, set_touched,
-  with_game,
-}
+import ./kernel { Delay, Trouble, cause, end_troubles, set_clear_time, set_touched, with_game }
 import ./tester {
   Pause, finish, record_for, recorded, recorded_events, short_sweeps, start_recording, timed_events,
   two_sweeps_ms, verdicts,
@@ -34,7 +31,7 @@ test "a mark that comes while the flags are being read is written first" {
   with_game(() => {
     recorder = start_recording()
     wait(500ms)
-    scenarios.set_disk_fault(:stalled("/proc/7/smaps"))
+    cause(:stalled_read)
     wait(1s)
     recorder.type_text("cave\n")
     wait(500ms)
@@ -71,7 +68,7 @@ test "a mark that comes in pieces while the flags are being read is written firs
   with_game(() => {
     recorder = start_recording()
     wait(500ms)
-    scenarios.set_disk_fault(:stalled("/proc/7/smaps"))
+    cause(:stalled_read)
     wait(1s)
 
     // The end of the input finishes the first of these, and the second is too long for one read.
@@ -157,9 +154,9 @@ test "however marks fall among slow clears and reads, no window counts for the w
           recorder.type_text("{last_scene}\n")
           set_touched(last_scene)
         }
-        :stall_reads => scenarios.set_disk_fault(:stalled("/proc/7/smaps"), optional: true)
+        :stall_reads => cause(:stalled_read, optional: true)
         :free_reads => scenarios.set_disk_fault(:ok)
-        :slow_clears => set_clear_time(100ms)
+        :slow_clears => cause(:slow_clear)
         :quick_clears => set_clear_time(0ms)
       }
 
@@ -187,7 +184,7 @@ test "a window that a mark cuts protects a file, though the list overlaps at fir
   with_game(() => {
     recorder = start_command("record 7 -o run -w 50ms -w 1s")
     wait(3.5s)
-    set_overlapping()
+    cause(:overlap)
     recorder.type_text("cave\n")
     wait(50ms)
     set_touched(1024, movie_kib: 2048)
@@ -199,27 +196,27 @@ test "a window that a mark cuts protects a file, though the list overlaps at fir
   })
 }
 
-// Each is a hitch, how long it lasts before a mark, and how long after.
-type HitchedMarks = List<(Hitch, Pause, Pause)> where it.size <= 6
+// Each is a delay, how long it lasts before a mark, and how long after.
+type DelayedMarks = List<(Delay, Pause, Pause)> where it.size <= 6
 
-test "whatever brief hitch a mark falls in, the flags are read between it and the next clear" (
-  hitched_marks: HitchedMarks,
+test "whatever brief delay a mark falls in, the flags are read between it and the next clear" (
+  delayed_marks: DelayedMarks,
 ) {
   with_game(() => {
     recorder = start_command(short_sweeps)
     wait(300ms)
-    for (hitch, before_ms, after_ms) in hitched_marks {
-      begin_hitch(hitch)
+    for (delay, before_ms, after_ms) in delayed_marks {
+      cause(delay, optional: true)
       wait(Duration.from_ms(before_ms))
       recorder.type_text("cave\n")
       wait(Duration.from_ms(after_ms))
-      end_hitches()
+      end_troubles()
       wait(300ms)
     }
 
     finish(recorder)
     events = recorded_events()
-    expect events.count(event => event is :mark(_)) == hitched_marks.size
+    expect events.count(event => event is :mark(_)) == delayed_marks.size
     for at, event in events {
       if event is :mark(_) { expect events[at + 1] is :reading(_) }
     }
@@ -231,7 +228,7 @@ fn mark_during_overlap() -> HostProcess {
   sim.set_max_delay(0ms)
   recorder = start_recording()
   wait(1.5s)
-  set_overlapping()
+  cause(:overlap)
   recorder.type_text("cave\n")
   wait(20ms)
   recorder
@@ -240,15 +237,15 @@ fn mark_during_overlap() -> HostProcess {
 test "if a window that a mark cuts can't be had, recording goes on within 5 seconds" {
   with_game(() => {
     recorder = mark_during_overlap()
-    obstacle = each(Obstacle.unreadable, :malformed, :stalled)
-    obstruct(obstacle)
-    wait(if obstacle is :stalled { 5.2s } else { 200ms })
-    end_hitches()
+    trouble = each(Trouble.unreadable, :malformed, :stalled_read)
+    cause(trouble)
+    wait(if trouble is :stalled_read { 5.2s } else { 200ms })
+    end_troubles()
     wait(1s)
     finish(recorder)
     expect recorded()
       == "clear@0 read1000@10 <cave>@15 "
-        + if obstacle is :stalled {
+        + if trouble is :stalled_read {
           "clear@65 read1000@75 last@77 end@77"
         } else {
           "clear@15 read1000@25 last@27 end@27"
@@ -259,11 +256,11 @@ test "if a window that a mark cuts can't be had, recording goes on within 5 seco
 test "a signal doesn't wait for a cut window's tries, and the last reading takes their place" {
   with_game(() => {
     recorder = mark_during_overlap()
-    obstruct(:stalled)
+    cause(:stalled_read)
     wait(1s)
     recorder.signal(:term)
     wait(4.5s)
-    end_hitches()
+    end_troubles()
     expect recorder.wait_for_exit(1s) == 0
     expect recorded() == "clear@0 read1000@10 <cave>@15 last@25 end@25"
   })

@@ -3,10 +3,7 @@ import json
 import sim
 import server/scenarios { read_file, run_command, start_command, wait }
 import ../recording { Event }
-import ./kernel {
-  Hitch, Obstacle, begin_hitch, end_hitches, obstruct, set_clear_time, set_overlapping, set_touched,
-  with_game,
-}
+import ./kernel { Delay, Trouble, cause, end_troubles, set_clear_time, set_touched, with_game }
 import ./recordings { mib }
 import ./tester {
   Pause, Stop, finish, record_for, recorded, recorded_events, start_recording, stop, timed_events,
@@ -70,16 +67,18 @@ test "the last window belongs to the scene in which it began" {
   })
 }
 
+type NoReading = Trouble where it is not :slow_clear | :failed_clear
+
 test "if the last reading can't be had, the recording still ends promptly and is complete" (
-  obstacle: Obstacle,
+  trouble: NoReading,
   how: Stop,
 ) {
   with_game(() => {
     recorder = start_recording()
     wait(1.5s)
-    obstruct(obstacle)
+    cause(trouble)
     stop(recorder, how)
-    expect recorder.wait_for_exit(if obstacle is :stalled { 6s } else { 1s }) == 0
+    expect recorder.wait_for_exit(if trouble is :stalled_read { 6s } else { 1s }) == 0
     expect recorder.stderr().contains("couldn't read the last window")
     expect recorded() == "clear@0 read1000@10 end@15"
   })
@@ -89,12 +88,7 @@ test "a last reading that overlaps or is slow is still taken, despite another st
   with_game(() => {
     recorder = start_recording()
     wait(1.5s)
-    if each(true, false) {
-      set_overlapping()
-    } else {
-      scenarios.set_disk_fault(:stalled("/proc/7/smaps"))
-    }
-
+    cause(each(:overlap, :stalled_read))
     stop(recorder, each(Stop.all))
     wait(210ms)
     stop(recorder, each(:int, :term, :hup))
@@ -110,13 +104,13 @@ test "a second Ctrl-C during a slow reading is ignored" {
   with_game(() => {
     recorder = start_recording()
     wait(500ms)
-    obstruct(:stalled)
+    cause(:stalled_read)
     wait(600ms)
     recorder.signal(:int)
     wait(210ms)
     recorder.signal(:int)
     wait(100ms)
-    end_hitches()
+    end_troubles()
     expect recorder.wait_for_exit(1s) == 0
     expect recorded_events() is [:clear, :last_reading(_), :end]
   })
@@ -132,7 +126,7 @@ table Gap   | time: Duration {
 type Stops = List<(Stop, Gap)> where 1 <= it.size <= 4
 
 test "any stops, however far apart and whatever they interrupt, leave a complete recording" (
-  hitch: Hitch?,
+  delay: Delay?,
   has_slow_disk: Bool,
   has_mark: Bool,
   first_ms: Pause,
@@ -141,7 +135,7 @@ test "any stops, however far apart and whatever they interrupt, leave a complete
   with_game(() => {
     recorder = record_for(0)
     if has_slow_disk { scenarios.set_disk_fault(:stalled("run"), optional: true) }
-    if hitch is some(kind) { begin_hitch(kind) }
+    if delay is some(trouble) { cause(trouble, optional: true) }
     wait(Duration.from_ms(first_ms))
     if has_mark { recorder.type_text("cave\n") }
     for (how, gap) in stops {
@@ -149,7 +143,7 @@ test "any stops, however far apart and whatever they interrupt, leave a complete
       wait(gap.time)
     }
 
-    end_hitches()
+    end_troubles()
     wait(1s)  // After a long stall, the fake disk takes up to this long to go on.
     expect recorder.wait_for_exit(1s) == 0
     expect recorded_events().last() == :end
@@ -181,21 +175,14 @@ test "a signal that ends a clear before the recorder sees it still finishes the 
   })
 }
 
-type Failure = clear_fails | unreadable | malformed
-
 test "a stop leaves a complete recording, whatever fails in the clear or reading that it meets" {
   with_game(() => {
     sim.set_max_delay(0ms)
     recorder = start_recording()
     wait(2.99s)  // A reading is about to begin, and then a clear.
-    failure = each(Failure.all)
-    match failure {
-      :clear_fails => set_clear_time(1s, exit_code: 1)
-      :unreadable => obstruct(:unreadable)
-      :malformed => obstruct(:malformed)
-    }
-
-    if failure is not :clear_fails { scenarios.set_disk_fault(:stalled("/proc/7/stat")) }
+    trouble = each(Trouble.failed_clear, :unreadable, :malformed)
+    cause(trouble)
+    if trouble is not :failed_clear { scenarios.set_disk_fault(:stalled("/proc/7/stat")) }
     wait(500ms)
     stop(recorder, each(Stop.all))
     wait(100ms)

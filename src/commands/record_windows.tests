@@ -2,9 +2,9 @@
 import exec { Script }
 import json
 import sim
-import server/scenarios { read_file, remove_file, run_command, start_command, wait, write_file }
+import server/scenarios { read_file, run_command, start_command, wait, write_file }
 import ../recording { Header }
-import ./kernel { set_clear_time, set_overlapping, set_touched, with_game }
+import ./kernel { cause, set_clear_time, set_touched, with_game }
 import ./outcomes { refusal }
 import ./tester { Pause, finish, recorded, short_sweeps, start_recording }
 
@@ -90,7 +90,7 @@ test "a scene is covered for as long as its windows, and never while its flags a
 
 test "pages that the kernel listed twice don't put a scene over the budget" {
   with_game(() => {
-    set_overlapping()
+    cause(:overlap)
     recorder = start_recording()
     wait(1.2s)
     set_touched(4096)
@@ -104,7 +104,7 @@ test "pages that the kernel listed twice don't put a scene over the budget" {
 test "a list that keeps overlapping only holds up a new scene, or the end, for 50 tries" {
   with_game(() => {
     sim.set_max_delay(0ms)  // The delays of so many tries would add up.
-    set_overlapping()
+    cause(:overlap)
     recorder = start_recording()
     wait(500ms)
     recorder.type_text("cave\n")
@@ -121,7 +121,7 @@ test "a running game whose flags can't be read or understood is an error, and no
   with_game(() => {
     recorder = start_recording()
     wait(1.5s)
-    if each(true, false) { remove_file("/proc/7/smaps") } else { set_touched(4097) }
+    cause(each(:unreadable, :malformed))
     expect recorder.wait_for_exit(2s) == 2
     expect recorded() == "clear@0 read1000@10"
   })
