@@ -1,15 +1,11 @@
 // `report`: its exit codes, what it prints and what it refuses.
 import json
 import server/scenarios { CommandResult, run_command, start_command, wait, write_file }
-import ../memory
-import ../recording { What }
+import ../memory { Usage }
 import ../samples { mapping }
 import ./kernel { with_game }
 import ./outcomes { error_lines, expected_report, not_judged, refusal, report_on }
-import ./recordings {
-  Place, Regions, enter, in_mib, mib, recording_of, sample_recording, steady, sweeps,
-  two_length_sweeps, visit,
-}
+import ./recordings { Place, Play, Regions, in_mib, mib, play, sample_recording }
 import ./tester { finish, start_recording, verdicts }
 
 with scenarios
@@ -29,16 +25,24 @@ test "report exits with 1 just when a scene is over the budget" {
   })
 }
 
+// The game has a heap of 64 MiB, and an unused movie.
+fn heap(touched_mib: Int) -> Regions { [("[heap]", 64, touched_mib), ("/game/movies.pak", 32, 0)] }
+
+// The menu's fullest window touches exactly the budget.
+fn full_menu() -> Play {
+  play().sweeps(1, heap(4)).sweeps(1, heap(40)).sweeps(1, heap(5))
+}
+
 test "a recording with an undersampled scene doesn't pass" {
   with_game(() => {
-    played = recording_of(sweeps([4, 40, 5]) + visit("boss", [30, 30]) + [:end])
+    played = full_menu().mark("boss").sweeps(2, heap(30)).end()
     expect report_on(played) == not_judged("short-boss.txt", ["undersampled: boss"])
   })
 }
 
 test "a zero byte doesn't get an over-budget recording passed" {
   with_game(() => {
-    played = recording_of(sweeps([4, 40, 5]) + visit("boss", [60, 60, 60]) + [:end])
+    played = full_menu().mark("boss").sweeps(3, heap(60)).end()
     expect report_on(played).exit_code == 1
     expect report_on(played.replace("mark", "m\u{0}rk"), "--json")
       == not_judged("zero-byte.json", ["the recording was cut short"])
@@ -47,17 +51,18 @@ test "a zero byte doesn't get an over-budget recording passed" {
 
 test "a recording with no windows doesn't pass" {
   with_game(() => {
-    expect report_on(recording_of([:end]), "--json")
+    expect report_on(play().end(), "--json")
       == not_judged("no-windows.json", ["undersampled: menu", "no scene was judged"])
-    expect report_on(recording_of([:end]), "--json --allow-short menu")
+    expect report_on(play().end(), "--json --allow-short menu")
       == not_judged("no-windows.json", ["no scene was judged"])
   })
 }
 
 test "short scenes can be excused, and so can one that wasn't played" {
   with_game(() => {
-    events = sweeps([4, 40, 5]) + visit("loading", [9]) + visit("cave", [20, 21, 22])
-    played = recording_of(events + visit("credits", []) + [:end])
+    var cave = full_menu().mark("loading").sweeps(1, heap(9)).mark("cave")
+    for touched_mib in 20..=22 { cave = cave.sweeps(1, heap(touched_mib)) }
+    played = cave.mark("credits").end()
     expect report_on(played, "--allow-short loading --allow-short credits --allow-short pause")
       == CommandResult { exit_code: 0, stdout: expected_report("excused.txt") }
   })
@@ -65,15 +70,15 @@ test "short scenes can be excused, and so can one that wasn't played" {
 
 test "only the scene of exactly that name is excused" {
   with_game(() => {
-    events = sweeps([4, 40, 5]) + visit("loading", [9]) + visit("loading2", [9]) + [:end]
-    expect report_on(recording_of(events), "--json --allow-short loading")
+    played = full_menu().mark("loading").sweeps(1, heap(9)).mark("loading2").sweeps(1, heap(9))
+    expect report_on(played.end(), "--json --allow-short loading")
       == not_judged("similar-name.json", ["undersampled: loading2"])
   })
 }
 
 test "excused scenes don't pass by having enough windows between them" {
   with_game(() => {
-    played = recording_of(sweeps([4, 4]) + visit("loading", [9, 9]) + [:end])
+    played = play().sweeps(2, heap(4)).mark("loading").sweeps(2, heap(9)).end()
     expect report_on(played, "--json --allow-short menu --allow-short loading")
       == not_judged("all-short.json", ["no scene was judged"])
   })
@@ -81,7 +86,7 @@ test "excused scenes don't pass by having enough windows between them" {
 
 test "an excused scene can be over the budget, even in a recording that was cut short" {
   with_game(() => {
-    played = recording_of(sweeps([4, 40, 5]) + visit("loading", [41]))
+    played = full_menu().mark("loading").sweeps(1, heap(41)).cut_short()
     expect report_on(played, "--json --allow-short loading")
       == CommandResult { exit_code: 1, stdout: expected_report("short-and-over.json") }
   })
@@ -96,7 +101,7 @@ test "an undersampled scene is named in full, and escaped as in the report" {
     (long_name[..], long_name[..]),
   )
   with_game(() => {
-    outcome = report_on(recording_of(sweeps([4, 4, 4]) + visit(name, []) + [:end]))
+    outcome = report_on(play().sweeps(3, heap(4)).mark(name).end())
     expect outcome.stderr == "touched: undersampled: {shown}\n"
     expect outcome.stdout.contains("\n== {shown}: undersampled ==\n")
   })
@@ -111,14 +116,14 @@ test "the exit code and the reasons for it match a model" (
   excused: List<Place>,
   is_complete: Bool,
 ) {
-  var events = List<What>(), windows = Map.of_pairs([(Place.menu, 0)])
+  var played = play(), windows = Map.of_pairs([(Place.menu, 0)])
   for (place, count) in visits {
-    events += visit(place.name, List.filled(count, if over_in == place { 41 } else { 40 }))
+    played = played.mark(place.name).sweeps(count, heap(if over_in == place { 41 } else { 40 }))
     windows.get_or_insert(place, 0) += count
   }
 
   var reasons = List<Text>()
-  if is_complete { events.push(:end) } else { reasons.push("the recording was cut short") }
+  if not is_complete { reasons.push("the recording was cut short") }
   for place, count in windows {
     if count < 3 and not excused.has(place) { reasons.push("undersampled: {place.name}") }
   }
@@ -127,7 +132,7 @@ test "the exit code and the reasons for it match a model" (
   is_over = windows.any((place, count) => over_in == place and count > 0)
   with_game(() => {
     options = excused.map(place => "--allow-short {place.name}").join(" ")
-    outcome = report_on(recording_of(events), options)
+    outcome = report_on(if is_complete { played.end() } else { played.cut_short() }, options)
     expect outcome.exit_code == if is_over { 1 } else if reasons.is_empty() { 0 } else { 3 }
     expect outcome.stderr == if is_over { "" } else { error_lines(reasons) }
   })
@@ -210,17 +215,17 @@ test "report refuses a missing or damaged recording, and a bad budget" {
   })
 }
 
-fn forest_touching(heap: Int, level: Int, music: Int) -> Regions {
+fn forest_touching(heap_mib: Int, level_mib: Int, music_mib: Int) -> Regions {
   [
-    ("[heap]", 64, heap),
+    ("[heap]", 64, heap_mib),
     ("/game/movies.pak", 32, 0),
-    ("/game/level.pak", 16, level),
-    ("/game/music.pak", 8, music),
+    ("/game/level.pak", 16, level_mib),
+    ("/game/music.pak", 8, music_mib),
   ]
 }
 
-fn forest_sweeps() -> List<What> {
-  two_length_sweeps(3, forest_touching(10, 2, 1), forest_touching(20, 6, 3))
+fn forest() -> Play {
+  play("forest", [100, 1000]).sweeps(3, forest_touching(20, 6, 3), short: forest_touching(10, 2, 1))
 }
 
 test "a table ends with a row for any regions that it leaves out, and the JSON has none" {
@@ -232,7 +237,7 @@ test "a table ends with a row for any regions that it leaves out, and the JSON h
     ("--top 1 --json", "top-1.json"),
   )
   with_game(() => {
-    expect report_on(recording_of(forest_sweeps() + [:end], "forest", [100, 1000]), options)
+    expect report_on(forest().end(), options)
       == CommandResult { exit_code: 0, stdout: expected_report(name) }
   })
 }
@@ -240,40 +245,40 @@ test "a table ends with a row for any regions that it leaves out, and the JSON h
 test "the last row stays last when it's the largest, and isn't labelled cold" {
   files: Regions = [("/game/a.pak", 60, 0), ("/game/b.pak", 60, 0), ("/game/c.pak", 50, 0)]
   with_game(() => {
-    expect report_on(recording_of(steady(3, files + [("[heap]", 64, 5)]) + [:end]), "--top 2")
+    expect report_on(play().sweeps(3, files + [("[heap]", 64, 5)]).end(), "--top 2")
       == CommandResult { exit_code: 0, stdout: expected_report("cold-rest.txt") }
   })
 }
 
 test "the last row goes by just its own scene's valid windows" {
   var brief = in_mib(forest_touching(30, 12, 0)[..3], 100)
-  brief.memory.add("/game/music.pak", memory.Usage { loaded: 8 * mib, touched: mib / 2 })
-  crossed = in_mib(forest_touching(40, 16, 8) + [("/game/end.pak", 4, 4)])
-  loading = enter("loading") + [:clear, :reading(brief)]
-  events = forest_sweeps() + loading + enter("credits") + [:reading(crossed), :end]
+  brief.memory.add("/game/music.pak", Usage { loaded: 8 * mib, touched: mib / 2 })
+  crossed = forest_touching(40, 16, 8) + [("/game/end.pak", 4, 4)]
+  loading = forest().mark("loading").clear().add(:reading(brief))
+  played = loading.mark("credits").at(4000).read(crossed).end()
   with_game(() => {
-    expect report_on(recording_of(events, "forest", [100, 1000]), "--top 2")
+    expect report_on(played, "--top 2")
       == CommandResult { exit_code: 1, stdout: expected_report("short-rest.txt") }
   })
 }
 
 test "the last row has no amount for a length whose windows had none of its regions" {
   later: Regions = [("[heap]", 64, 20), ("/game/a.pak", 4, 4), ("/game/b.pak", 2, 1)]
-  events = two_length_sweeps(3, [("[heap]", 64, 10)], later) + [:end]
+  played = play("cave", [100, 1000]).sweeps(3, later, short: [("[heap]", 64, 10)]).end()
   with_game(() => {
-    expect report_on(recording_of(events, "cave", [100, 1000]), "--top 1")
+    expect report_on(played, "--top 1")
       == CommandResult { exit_code: 0, stdout: expected_report("late-rest.txt") }
   })
 }
 
 test "the last row doesn't add up regions that were loaded and touched in different windows" {
-  var events = List<What>()
+  var played = play()
   for name in ["a", "b", "c"] {
-    events += steady(1, [("[heap]", 64, 5), ("/{name}.pak", 32, 30)])
+    played = played.sweeps(1, [("[heap]", 64, 5), ("/{name}.pak", 32, 30)])
   }
 
   with_game(() => {
-    outcome = report_on(recording_of(events + [:end]), "--top 1")
+    outcome = report_on(played.end(), "--top 1")
     expect outcome.exit_code == 0
     expect outcome.stdout.ends_with("[heap]\n  32.0 MiB  30.0 MiB  3 more regions\n")
   })

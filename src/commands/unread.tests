@@ -1,12 +1,9 @@
 // The windows that were never read, as `report` and `plan` show them.
 import json
 import server/scenarios { CommandResult, run_command, write_file }
-import ../recording { LastReading, Mark, What }
 import ./kernel { with_game }
 import ./outcomes { expected_plan, expected_report, not_judged, report_on }
-import ./recordings {
-  Place, Regions, enter, in_mib, lines_at, lines_from, mib, recording_of, steady, two_length_sweeps,
-}
+import ./recordings { Place, Regions, play }
 
 with scenarios
 
@@ -14,21 +11,10 @@ fn boss_touching(boss: Int, heap: Int = 10) -> Regions {
   [("[heap]", 64, heap), ("/game/boss.pak", 24, boss)]
 }
 
-fn boss_sweeps(count: Size, boss: Int = 0) -> List<What> {
-  two_length_sweeps(count, boss_touching(boss), boss_touching(boss))
-}
-
-// A sweep as far as its window of 100ms.
-fn half_sweep(regions: Regions = boss_touching(0)) -> List<What> {
-  [:clear, :reading(in_mib(regions, 100))]
-}
-
-fn stop_at(at_ms: Int) -> Text {
-  lines_at(at_ms, [:last_reading(LastReading { memory: in_mib(boss_touching(0)).memory }), :end])
-}
+fn calm() -> Regions { boss_touching(0) }
 
 test "a window that the game's exit left unread is shown, and changes nothing else" {
-  played = recording_of(steady(3, boss_touching(0)) + [:clear], "cave") + lines_at(3700, [:end])
+  played = play("cave").sweeps(3, calm()).clear().at(3700).end()
   with_game(() => {
     expect report_on(played)
       == CommandResult { exit_code: 0, stdout: expected_report("game-exited.txt") }
@@ -37,15 +23,19 @@ test "a window that the game's exit left unread is shown, and changes nothing el
 }
 
 test "a plan adds up the unread windows, and notes them after unmeasured memory" {
-  var on_gpu = boss_sweeps(3)
-  for edit event in on_gpu {
-    if edit event is :reading(reading) { reading.memory.add_unmeasured(16 * mib) }
-  }
-
-  ann = recording_of(on_gpu + half_sweep(), "cave", [100, 1000])
-    + lines_from(3400, enter("forest") + boss_sweeps(3, boss: 4) + half_sweep())
-    + stop_at(6800)
-  bo = recording_of(boss_sweeps(1) + half_sweep(), "cave", [100, 1000]) + lines_at(1700, [:end])
+  cave = play("cave", [100, 1000])
+  ann = cave.sweeps(3, calm(), unmeasured: 16)
+    .clear()
+    .read(calm(), 100)
+    .at(3400)
+    .mark("forest")
+    .sweeps(3, boss_touching(4))
+    .clear()
+    .read(calm(), 100)
+    .at(6800)
+    .read_last(calm())
+    .end()
+  bo = cave.sweeps(1, calm()).clear().read(calm(), 100).at(1700).end()
   with_game(() => {
     write_file("ann", ann)
     write_file("bo", bo)
@@ -55,10 +45,9 @@ test "a plan adds up the unread windows, and notes them after unmeasured memory"
 }
 
 test "a discarded reading of any length, or a last one, leaves no window unread" {
-  played = recording_of(boss_sweeps(3) + [:clear], "menu", [100, 1000])
-    + lines_at(3050, enter("cave") + [:reading(in_mib(boss_touching(24), 100))])
-    + lines_from(3050, boss_sweeps(3) + [:clear])
-    + stop_at(6100)
+  menu = play("menu", [100, 1000]).sweeps(3, calm()).clear()
+  cave = menu.at(3050).mark("cave").read(boss_touching(24), 100).sweeps(3, calm()).clear()
+  played = cave.at(6100).read_last(calm()).end()
   with_game(() => {
     expect report_on(played, "--json")
       == CommandResult { exit_code: 0, stdout: expected_report("all-read.json") }
@@ -66,11 +55,9 @@ test "a discarded reading of any length, or a last one, leaves no window unread"
 }
 
 test "an unread window counts once, for the scene in which it began" {
-  played = recording_of(boss_sweeps(3) + enter("loading") + [:clear], "menu", [100, 1000])
-    + lines_at(3050, enter("door"))
-    + lines_at(3060, enter("boss"))
-    + lines_from(3100, half_sweep(boss_touching(24, heap: 30)))
-    + lines_at(3900, [:end])
+  loading = play("menu", [100, 1000]).sweeps(3, calm()).mark("loading").clear()
+  boss = loading.at(3050).mark("door").at(3060).mark("boss")
+  played = boss.at(3100).clear().read(boss_touching(24, heap: 30), 100).at(3900).end()
   with_game(() => {
     expect report_on(played)
       == CommandResult { exit_code: 1, stdout: expected_report("unread.txt") }
@@ -78,9 +65,8 @@ test "an unread window counts once, for the scene in which it began" {
 }
 
 test "the open window of a recording that was cut short isn't unread, though an earlier one is" {
-  played = recording_of(boss_sweeps(3) + [:clear], "cave", [100, 1000])
-    + lines_at(3050, enter("cave"))
-    + lines_from(3100, half_sweep())
+  cut = play("cave", [100, 1000]).sweeps(3, calm()).clear().at(3050).mark("cave")
+  played = cut.at(3100).clear().read(calm(), 100).cut_short()
   with_game(() => {
     expect report_on(played, "--json")
       == not_judged("unread-and-cut-short.json", ["the recording was cut short"])
@@ -95,25 +81,21 @@ type Close = cut_short | end | last_reading
 data Run { sweeps: List<Steps>, close: Close } where sweeps.size <= 4
 type Runs = List<Run> where 1 <= it.size <= 3
 
-fn Run.events(self) -> List<What> {
-  var events = List<What>()
+fn Run.recording(self, start_ms: Int) -> Text {
+  var played = play("menu", [1000, 100]).at(start_ms).mark("menu")
   for steps in @sweeps {
-    events.push(:clear)
+    played = played.clear()
     for step in steps {
-      events.push(match step {
-        :mark(place) => :mark(Mark { scene: place.name })
-        :short_window => :reading(in_mib([], 100))
-        :long_window => :reading(in_mib([]))
-      })
+      played = match step {
+        :mark(place) => played.mark(place.name)
+        :short_window => played.read([], 100)
+        :long_window => played.read([])
+      }
     }
   }
 
-  if @close is :last_reading and not @sweeps.is_empty() {
-    events.push(:last_reading(LastReading { memory: in_mib([]).memory }))
-  }
-
-  if @close is not :cut_short { events.push(:end) }
-  events
+  if @close is :last_reading and not @sweeps.is_empty() { played = played.read_last([]) }
+  if @close is :cut_short { played.cut_short() } else { played.end() }
 }
 
 // Lists the scene in which each unread window began.
@@ -142,11 +124,7 @@ fn expect_unread(command: Str, unread_scenes: [Text]) {
 test "each window that's over was read, or is shown as unread in its own scene" (played: Runs) {
   with_game(() => {
     for at, run in played {
-      // The recordings mustn't have the same bytes.
-      write_file(
-        "./{at}",
-        recording_of([], "menu", [1000, 100]) + lines_at(at, enter("menu") + run.events()),
-      )
+      write_file("./{at}", run.recording(start_ms: at))  // They mustn't have the same bytes.
       expect_unread("report {at} -b 1M", run.unread_scenes())
     }
 
