@@ -1,7 +1,7 @@
 // `plan`: its exit codes, what it prints and what it refuses.
 import server/scenarios { CommandResult, run_command, start_command, write_file }
-import ./kernel { with_game }
-import ./outcomes { error_lines, expected_plan, refusal }
+import ../main { with_machine }
+import ./outcomes { error_lines, printed, refusal }
 import ./recordings { Regions, play, sample_recording }
 
 with scenarios
@@ -15,9 +15,9 @@ test "a plan unloads the largest spare files, and stops once the scene fits" {
     ("/game/hd.pak", 40, 0),
     ("/game/Intro.pak", 32, 0),
   ]
-  with_game(() => {
+  with_machine(() => {
     write_file("run", play().sweeps(3, menu).mark("forest").sweeps(3, forest).end())
-    expect run_command("plan run --memory 100M") == expected_plan("fits.txt")
+    expect run_command("plan run --memory 100M") == printed("plans/fits.txt")
   })
 }
 
@@ -26,23 +26,23 @@ test "different installs pool, and one tester's secret room stays loaded" {
   libm: Regions = [("/usr/lib/libm.so", 2, 0)]
   first = others + [("/opt/game/secret.pak", 64, 0), ("/opt/game/data/movies.pak", 32, 0)]
   second = others + [("/opt/qa/build/secret.pak", 64, 8), ("/opt/qa/build/data/movies.pak", 32, 0)]
-  with_game(() => {
+  with_machine(() => {
     write_file("one", play("forest").sweeps(2, first + libm).mark("shop").sweeps(3, first).end())
     write_file("two", play("loading").mark("forest").sweeps(1, second + libm).end())
     folders = "--root /opt/game --root /opt/qa/build/ --root /opt/qa"
     expect run_command("plan one two --memory 190M {folders} --allow-short loading")
-      == expected_plan("two-installs.txt")
+      == printed("plans/two-installs.txt")
   })
 }
 
 test "a plan doesn't pass a recording that was cut short, or an undersampled scene" {
   light: Regions = [("[heap]", 40, 10)]
   boss: Regions = [("[heap]", 80, 10), ("/game/movies.pak", 32, 0)]
-  with_game(() => {
+  with_machine(() => {
     write_file("one", play().sweeps(2, light).mark("boss").sweeps(1, boss).end())
     write_file("two", play("credits").sweeps(1, light).cut_short())
     expect run_command("plan one two --memory 100M --min-windows 2 --allow-short credits")
-      == expected_plan("cut-short.txt", 3, ["cut short: two", "undersampled: boss"])
+      == printed("plans/cut-short.txt", 3, ["cut short: two", "undersampled: boss"])
 
     write_file("three", play("credits").cut_short())
     expect run_command("plan two three --memory 100M --allow-short credits").stderr
@@ -51,7 +51,7 @@ test "a plan doesn't pass a recording that was cut short, or an undersampled sce
 }
 
 test "a copy of a recording isn't a second tester" {
-  with_game(() => {
+  with_machine(() => {
     played = play("boss").sweeps(2, [("[heap]", 80, 10), ("/game/movies.pak", 32, 0)]).end()
     for name in ["one", "copy"] { write_file("./{name}", played) }
     write_file("longer", played + " ")
@@ -66,7 +66,7 @@ test "a recording has to show a file below a root, in a window of any kind" {
   elsewhere: Regions = [("[heap]", 80, 10), ("/game2/movies.pak", 32, 32)]
   cave = play("cave").sweeps(each(0, 1), elsewhere)
   discarded = each(cave.clear().mark("cave").read(installed), cave.clear().read_last(installed))
-  with_game(() => {
+  with_machine(() => {
     write_file("one", play().sweeps(3, installed).end())
     write_file("two", cave.end())
     command = "plan one two --memory 100M --root /game"
@@ -77,7 +77,7 @@ test "a recording has to show a file below a root, in a window of any kind" {
 }
 
 test "a plan names every recording that's at fault" {
-  with_game(() => {
+  with_machine(() => {
     write_file("good", play(windows_ms: [100, 1000]).cut_short())
     write_file("reordered", play(windows_ms: [1000, 100]).cut_short())
     write_file("editor", play(windows_ms: [100, 1000]).cut_short().replace("game", "edit"))
@@ -119,9 +119,9 @@ test "a scene that's too big lists files to stream, and keeps those that a disca
     .sweeps(3, ending + [("/game/outro.pak", 48, 0)])
     .clear()
     .read_last(ending + [("/game/outro.pak", 48, 1)])
-  with_game(() => {
+  with_machine(() => {
     write_file("run", played.end())
-    expect run_command("plan run --memory 100M") == expected_plan("too-big.txt", 1)
+    expect run_command("plan run --memory 100M") == printed("plans/too-big.txt", 1)
   })
 }
 
@@ -133,9 +133,9 @@ test "what unloading saves goes by each window, and not by the file's size" {
   ]
   var played = play("city", [100, 1000])
   for regions in windows { played = played.sweeps(1, regions) }
-  with_game(() => {
+  with_machine(() => {
     write_file("run", played.end())
-    expect run_command("plan run --memory 95M --json") == expected_plan("fullest-window.json")
+    expect run_command("plan run --memory 95M --json") == printed("plans/fullest-window.json")
   })
 }
 
@@ -149,10 +149,10 @@ test "files of the same name count as one, and an excused scene can be too big" 
   ]
   loading: Regions = [("[heap]", 110, 101), ("/game/x.pak", 30, 0)]
   played = play().sweeps(3, menu).mark("loading").sweeps(1, loading).mark("credits")
-  with_game(() => {
+  with_machine(() => {
     write_file("run", played.end())
     command = "plan run --root /game --root /dlc --allow-short loading --json"
-    expect run_command("{command} --memory 100M") == expected_plan("same-name.json", 1)
+    expect run_command("{command} --memory 100M") == printed("plans/same-name.json", 1)
   })
 }
 
@@ -164,17 +164,17 @@ test "a short scene that's too big says so, before any note of unmeasured memory
     .sweeps(1, movies + [("[heap]", 108, 101)])
     .mark("boss")
     .sweeps(1, movies + [("[heap]", 120, 110)], unmeasured: 16)
-  with_game(() => {
+  with_machine(() => {
     write_file("run", played.end())
     expect run_command("plan run --memory 100M --allow-short loading")
-      == expected_plan("short-and-too-big.txt", 1)
+      == printed("plans/short-and-too-big.txt", 1)
   })
 }
 
 test "recordings give the same plan in any order" {
   cold: Regions = [("[heap]", 50, 9), ("/b", 30, 0), ("/a", 30, 0), ("/secret", 40, 0)]
   found: Regions = [("[heap]", 40, 9), ("/a", 35, 0), ("/b", 30, 0), ("/secret", 40, 1)]
-  with_game(() => {
+  with_machine(() => {
     // Each stops with a window open, which mustn't carry over into the next recording.
     write_file("1", play("cave").sweeps(2, cold).clear().cut_short())
     write_file("2", play("cave").sweeps(1, cold).mark("menu").sweeps(3, cold).cut_short())
@@ -187,7 +187,7 @@ test "recordings give the same plan in any order" {
 }
 
 test "a plan that can't be printed is an error, and not a verdict" {
-  with_game(() => {
+  with_machine(() => {
     write_file("run", sample_recording)
     planner = start_command("plan run --memory {each(1, 9999)}", has_piped_output: true)
     planner.close_output()

@@ -1,10 +1,11 @@
 // `report`: its exit codes, what it prints and what it refuses.
 import json
 import server/scenarios { CommandResult, run_command, start_command, wait, write_file }
+import ../main { with_machine }
 import ../memory { Usage }
 import ../samples { mapping }
 import ./kernel { with_game }
-import ./outcomes { error_lines, expected_report, not_judged, refusal, report_on }
+import ./outcomes { error_lines, printed, refusal, report_on }
 import ./recordings { Place, Play, Regions, in_mib, mib, play, sample_recording }
 import ./tester { finish, start_recording, verdicts }
 
@@ -34,61 +35,61 @@ fn full_menu() -> Play {
 }
 
 test "a recording with an undersampled scene doesn't pass" {
-  with_game(() => {
+  with_machine(() => {
     played = full_menu().mark("boss").sweeps(2, heap(30)).end()
-    expect report_on(played) == not_judged("short-boss.txt", ["undersampled: boss"])
+    expect report_on(played) == printed("reports/short-boss.txt", 3, ["undersampled: boss"])
   })
 }
 
 test "a zero byte doesn't get an over-budget recording passed" {
-  with_game(() => {
+  with_machine(() => {
     played = full_menu().mark("boss").sweeps(3, heap(60)).end()
     expect report_on(played).exit_code == 1
     expect report_on(played.replace("mark", "m\u{0}rk"), "--json")
-      == not_judged("zero-byte.json", ["the recording was cut short"])
+      == printed("reports/zero-byte.json", 3, ["the recording was cut short"])
   })
 }
 
 test "a recording with no windows doesn't pass" {
-  with_game(() => {
+  with_machine(() => {
     expect report_on(play().end(), "--json")
-      == not_judged("no-windows.json", ["undersampled: menu", "no scene was judged"])
+      == printed("reports/no-windows.json", 3, ["undersampled: menu", "no scene was judged"])
     expect report_on(play().end(), "--json --allow-short menu")
-      == not_judged("no-windows.json", ["no scene was judged"])
+      == printed("reports/no-windows.json", 3, ["no scene was judged"])
   })
 }
 
 test "short scenes can be excused, and so can one that wasn't played" {
-  with_game(() => {
+  with_machine(() => {
     var cave = full_menu().mark("loading").sweeps(1, heap(9)).mark("cave")
     for touched_mib in 20..=22 { cave = cave.sweeps(1, heap(touched_mib)) }
     played = cave.mark("credits").end()
     expect report_on(played, "--allow-short loading --allow-short credits --allow-short pause")
-      == CommandResult { exit_code: 0, stdout: expected_report("excused.txt") }
+      == printed("reports/excused.txt")
   })
 }
 
 test "only the scene of exactly that name is excused" {
-  with_game(() => {
+  with_machine(() => {
     played = full_menu().mark("loading").sweeps(1, heap(9)).mark("loading2").sweeps(1, heap(9))
     expect report_on(played.end(), "--json --allow-short loading")
-      == not_judged("similar-name.json", ["undersampled: loading2"])
+      == printed("reports/similar-name.json", 3, ["undersampled: loading2"])
   })
 }
 
 test "excused scenes don't pass by having enough windows between them" {
-  with_game(() => {
+  with_machine(() => {
     played = play().sweeps(2, heap(4)).mark("loading").sweeps(2, heap(9)).end()
     expect report_on(played, "--json --allow-short menu --allow-short loading")
-      == not_judged("all-short.json", ["no scene was judged"])
+      == printed("reports/all-short.json", 3, ["no scene was judged"])
   })
 }
 
 test "an excused scene can be over the budget, even in a recording that was cut short" {
-  with_game(() => {
+  with_machine(() => {
     played = full_menu().mark("loading").sweeps(1, heap(41)).cut_short()
     expect report_on(played, "--json --allow-short loading")
-      == CommandResult { exit_code: 1, stdout: expected_report("short-and-over.json") }
+      == printed("reports/short-and-over.json", 1)
   })
 }
 
@@ -100,7 +101,7 @@ test "an undersampled scene is named in full, and escaped as in the report" {
     (`{"a`, `\x7b"a`),
     (long_name[..], long_name[..]),
   )
-  with_game(() => {
+  with_machine(() => {
     outcome = report_on(play().sweeps(3, heap(4)).mark(name).end())
     expect outcome.stderr == "touched: undersampled: {shown}\n"
     expect outcome.stdout.contains("\n== {shown}: undersampled ==\n")
@@ -130,7 +131,7 @@ test "the exit code and the reasons for it match a model" (
 
   if windows.all((_, count) => count < 3) { reasons.push("no scene was judged") }
   is_over = windows.any((place, count) => over_in == place and count > 0)
-  with_game(() => {
+  with_machine(() => {
     options = excused.map(place => "--allow-short {place.name}").join(" ")
     outcome = report_on(if is_complete { played.end() } else { played.cut_short() }, options)
     expect outcome.exit_code == if is_over { 1 } else if reasons.is_empty() { 0 } else { 3 }
@@ -140,7 +141,7 @@ test "the exit code and the reasons for it match a model" (
 
 // The recording is written out too, since a later release has to read today's recordings.
 test "the JSON report has every member, with null for what no valid window measured" {
-  with_game(() => {
+  with_machine(() => {
     write_file("run", sample_recording)
     found = run_command("report run -b 500 --min-windows 1 --top 1 --json")
     expect found
@@ -188,7 +189,7 @@ test "a list shows 15 regions, unless --top says otherwise" {
 }
 
 test "a report that can't be printed is an error, and not a verdict" {
-  with_game(() => {
+  with_machine(() => {
     write_file("run", sample_recording)
     reporter = start_command("report run -b {each(500, 600)}", has_piped_output: true)
     reporter.close_output()
@@ -197,7 +198,7 @@ test "a report that can't be printed is an error, and not a verdict" {
 }
 
 test "report refuses a missing or damaged recording, and a bad budget" {
-  with_game(() => {
+  with_machine(() => {
     expect run_command("report run -b 1M") == refusal("run: no such file or folder")
     write_file("run", "")
     expect run_command("report run -b 1M") == refusal("run: line 1: it isn't a recording")
@@ -236,17 +237,16 @@ test "a table ends with a row for any regions that it leaves out, and the JSON h
     ("--top 9223372036854775807", "top-4.txt"),
     ("--top 1 --json", "top-1.json"),
   )
-  with_game(() => {
-    expect report_on(forest().end(), options)
-      == CommandResult { exit_code: 0, stdout: expected_report(name) }
+  with_machine(() => {
+    expect report_on(forest().end(), options) == printed("reports/{name}")
   })
 }
 
 test "the last row stays last when it's the largest, and isn't labelled cold" {
   files: Regions = [("/game/a.pak", 60, 0), ("/game/b.pak", 60, 0), ("/game/c.pak", 50, 0)]
-  with_game(() => {
+  with_machine(() => {
     expect report_on(play().sweeps(3, files + [("[heap]", 64, 5)]).end(), "--top 2")
-      == CommandResult { exit_code: 0, stdout: expected_report("cold-rest.txt") }
+      == printed("reports/cold-rest.txt")
   })
 }
 
@@ -256,18 +256,16 @@ test "the last row goes by just its own scene's valid windows" {
   crossed = forest_touching(40, 16, 8) + [("/game/end.pak", 4, 4)]
   loading = forest().mark("loading").clear().add(:reading(brief))
   played = loading.mark("credits").at(4000).read(crossed).end()
-  with_game(() => {
-    expect report_on(played, "--top 2")
-      == CommandResult { exit_code: 1, stdout: expected_report("short-rest.txt") }
+  with_machine(() => {
+    expect report_on(played, "--top 2") == printed("reports/short-rest.txt", 1)
   })
 }
 
 test "the last row has no amount for a length whose windows had none of its regions" {
   later: Regions = [("[heap]", 64, 20), ("/game/a.pak", 4, 4), ("/game/b.pak", 2, 1)]
   played = play("cave", [100, 1000]).sweeps(3, later, short: [("[heap]", 64, 10)]).end()
-  with_game(() => {
-    expect report_on(played, "--top 1")
-      == CommandResult { exit_code: 0, stdout: expected_report("late-rest.txt") }
+  with_machine(() => {
+    expect report_on(played, "--top 1") == printed("reports/late-rest.txt")
   })
 }
 
@@ -277,7 +275,7 @@ test "the last row doesn't add up regions that were loaded and touched in differ
     played = played.sweeps(1, [("[heap]", 64, 5), ("/{name}.pak", 32, 30)])
   }
 
-  with_game(() => {
+  with_machine(() => {
     outcome = report_on(played.end(), "--top 1")
     expect outcome.exit_code == 0
     expect outcome.stdout.ends_with("[heap]\n  32.0 MiB  30.0 MiB  3 more regions\n")

@@ -1,8 +1,8 @@
 // The windows that were never read, as `report` and `plan` show them.
 import json
-import server/scenarios { CommandResult, run_command, write_file }
-import ./kernel { with_game }
-import ./outcomes { expected_plan, expected_report, not_judged, report_on }
+import server/scenarios { run_command, write_file }
+import ../main { with_machine }
+import ./outcomes { printed, report_on }
 import ./recordings { Place, Regions, play }
 
 with scenarios
@@ -15,10 +15,9 @@ fn calm() -> Regions { boss_touching(0) }
 
 test "a window that the game's exit left unread is shown, and changes nothing else" {
   played = play("cave").sweeps(3, calm()).clear().at(3700).end()
-  with_game(() => {
-    expect report_on(played)
-      == CommandResult { exit_code: 0, stdout: expected_report("game-exited.txt") }
-    expect run_command("plan run --memory 70M --json") == expected_plan("game-exited.json")
+  with_machine(() => {
+    expect report_on(played) == printed("reports/game-exited.txt")
+    expect run_command("plan run --memory 70M --json") == printed("plans/game-exited.json")
   })
 }
 
@@ -36,11 +35,11 @@ test "a plan adds up the unread windows, and notes them after unmeasured memory"
     .read_last(calm())
     .end()
   bo = cave.sweeps(1, calm()).clear().read(calm(), 100).at(1700).end()
-  with_game(() => {
+  with_machine(() => {
     write_file("ann", ann)
     write_file("bo", bo)
     expect run_command("plan {each("ann bo", "bo ann")} --memory 70M")
-      == expected_plan("unread.txt", 1)
+      == printed("plans/unread.txt", 1)
   })
 }
 
@@ -48,9 +47,8 @@ test "a discarded reading of any length, or a last one, leaves no window unread"
   menu = play("menu", [100, 1000]).sweeps(3, calm()).clear()
   cave = menu.at(3050).mark("cave").read(boss_touching(24), 100).sweeps(3, calm()).clear()
   played = cave.at(6100).read_last(calm()).end()
-  with_game(() => {
-    expect report_on(played, "--json")
-      == CommandResult { exit_code: 0, stdout: expected_report("all-read.json") }
+  with_machine(() => {
+    expect report_on(played, "--json") == printed("reports/all-read.json")
   })
 }
 
@@ -58,18 +56,15 @@ test "an unread window counts once, for the scene in which it began" {
   loading = play("menu", [100, 1000]).sweeps(3, calm()).mark("loading").clear()
   boss = loading.at(3050).mark("door").at(3060).mark("boss")
   played = boss.at(3100).clear().read(boss_touching(24, heap: 30), 100).at(3900).end()
-  with_game(() => {
-    expect report_on(played)
-      == CommandResult { exit_code: 1, stdout: expected_report("unread.txt") }
-  })
+  with_machine(() => { expect report_on(played) == printed("reports/unread.txt", 1) })
 }
 
 test "the open window of a recording that was cut short isn't unread, though an earlier one is" {
   cut = play("cave", [100, 1000]).sweeps(3, calm()).clear().at(3050).mark("cave")
   played = cut.at(3100).clear().read(calm(), 100).cut_short()
-  with_game(() => {
+  with_machine(() => {
     expect report_on(played, "--json")
-      == not_judged("unread-and-cut-short.json", ["the recording was cut short"])
+      == printed("reports/unread-and-cut-short.json", 3, ["the recording was cut short"])
   })
 }
 
@@ -122,7 +117,7 @@ fn expect_unread(command: Str, unread_scenes: [Text]) {
 }
 
 test "each window that's over was read, or is shown as unread in its own scene" (played: Runs) {
-  with_game(() => {
+  with_machine(() => {
     for at, run in played {
       write_file("./{at}", run.recording(start_ms: at))  // They mustn't have the same bytes.
       expect_unread("report {at} -b 1M", run.unread_scenes())
