@@ -101,6 +101,43 @@ test "a plan names every recording that's at fault" {
   })
 }
 
+const with_movies: Regions = [("[heap]", 64, 10), ("/game/movies.pak", 32, 0)]
+
+test "a recording can't use the clear that the one before it left open" {
+  with_machine(() => {
+    write_file("ann", play("cave").sweeps(3, with_movies).clear().cut_short())
+    write_file("bo", play("cave").at(1000).read(with_movies).sweeps(1, with_movies).end())
+    expect run_command("plan ann bo --memory 70M")
+      == refusal("bo: line 2: the flags were read before they were cleared")
+  })
+}
+
+test "each recording has its own time, which can't go back" {
+  with_machine(() => {
+    write_file("ann", play("cave").sweeps(3, with_movies).end())
+    write_file("bo", play("cave").sweeps(2, with_movies).at(1999).end())
+    expect run_command("plan ann bo --memory 70M")
+      == refusal("bo: line 6: its time is before the last event's")
+  })
+}
+
+test "a recording that was cut short still pools its windows" {
+  with_machine(() => {
+    write_file("ann", play("cave").sweeps(2, with_movies).clear().cut_short())
+    write_file("bo", play("menu").clear().at(200).mark("cave").sweeps(1, with_movies).end())
+    expect run_command("plan ann bo --memory 70M --allow-short menu")
+      == printed("plans/excused-and-cut-short.txt", 3, ["cut short: ann"])
+  })
+}
+
+test "shared memory isn't unloaded, even below a root" {
+  others: Regions = [("/dev/shm/pool", 48, 0), ("/memfd:frames", 40, 0), ("/game/level.pak", 16, 4)]
+  with_machine(() => {
+    write_file("run", play("cave").sweeps(3, with_movies + others).end())
+    expect run_command("plan run --memory 160M --root /") == printed("plans/top-root.txt", 1)
+  })
+}
+
 test "a scene that's too big lists files to stream, and keeps those that a discarded window used" {
   both: Regions = [("/game/movies.pak", 32, 0), ("/game/hot.pak", 6, 6)]
   var cave = both + [("[heap]", 60, 50), ("/dev/shm/pool", 30, 0), ("/game/voices.pak", 128, 1)]

@@ -139,6 +139,48 @@ test "the exit code and the reasons for it match a model" (
   })
 }
 
+test "an unfinished last line is left out, even if it's a whole event" {
+  played = play().sweeps(4, heap(10)).cut_short().trim_suffix("\n")
+  reasons: List<Text> = ["the recording was cut short", "undersampled: menu", "no scene was judged"]
+  with_machine(() => {
+    expect report_on(played, "--min-windows 4")
+      == printed("reports/unfinished-line.txt", 3, reasons)
+  })
+}
+
+fn large_game(heap_mib: Int, pool_mib: Int = 0, boss_mib: Int = 0) -> Regions {
+  [
+    ("[heap]", 6144, heap_mib),
+    ("/game/movies.pak", 2048, 0),
+    ("/memfd:pool", 512, pool_mib),
+    ("/game/boss.pak", 256, boss_mib),
+    ("[anon 7f00]", 64, 0),
+  ]
+}
+
+test "discarded windows that are over the budget only warn, and only in their own scene" {
+  first = play("cave").sweeps(2, large_game(4608), unmeasured: 1536).clear().at(2300)
+  shop = first.mark("shop").read(large_game(5000, boss_mib: 256)).sweeps(3, large_game(1024))
+  again = shop.mark("cave").sweeps(1, large_game(3072)).clear().at(6700)
+  with_machine(() => {
+    write_file("run", again.read_last(large_game(6000, pool_mib: 8)).end())
+    expect run_command("report run --budget 4.5G") == printed("reports/discarded-warnings.txt")
+  })
+}
+
+test "shared memory isn't a file, and a file that one scene loads isn't cold throughout" {
+  menu: Regions = [
+    ("[heap]", 64, 10),
+    ("/dev/shm/pool", 16, 0),
+    ("/SYSV0000", 16, 0),
+    ("/devkit/a.pak", 8, 0),
+  ]
+  played = play().sweeps(1, menu).mark("cave").sweeps(1, menu + [("/game/cave.pak", 24, 0)]).end()
+  with_machine(() => {
+    expect report_on(played, "--min-windows 1 --json") == printed("reports/shared-memory.json")
+  })
+}
+
 // The recording is written out too, since a later release has to read today's recordings.
 test "the JSON report has every member, with null for what no valid window measured" {
   with_machine(() => {
@@ -213,6 +255,14 @@ test "report refuses a missing or damaged recording, and a bad budget" {
     expect run_command("report run -b 1M")
       == refusal("run: line 3: its time is before the last event's")
     expect run_command("report run -b lots").stderr.contains("has to be a size")
+  })
+}
+
+test "report refuses a reading whose regions don't add up to its total" {
+  played = play().sweeps(1, heap(10)).sweeps(1, heap(9)).sweeps(1, heap(10)).end()
+  with_machine(() => {
+    expect report_on(played.replace("{9 * mib}},\"/game", "{10 * mib}},\"/game"))
+      == refusal(`run: line 5: "what.memory": breaks a rule on "total" and "regions"`)
   })
 }
 
