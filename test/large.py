@@ -9,7 +9,7 @@ import subprocess
 import time
 from pathlib import Path
 
-PROGRAM = os.environ["PROGRAM"]
+from recorders import PROGRAM, record_command, wait_until, written
 
 
 def report(path, *options, exit_code=0, piped=""):
@@ -33,19 +33,16 @@ for index in range(60_000):
     blocks.append(mmap.mmap(-1, 4096, flags=mmap.MAP_PRIVATE, prot=protection))
     blocks[-1][0] = 1
 
-command = [PROGRAM, "record", str(os.getpid()), "-o", "wide", "-w", "100ms"]
+command = record_command(os.getpid(), "wide", "-w", "100ms")
 recorder = subprocess.Popen(command, stdin=subprocess.PIPE)
-deadline = time.monotonic() + 50
-while not Path("wide").exists() or Path("wide").read_bytes().count(b'"clear"') < 4:
-    assert time.monotonic() < deadline, "the recorder made no progress"
-    time.sleep(0.2)
+wait_until(recorder, lambda: written("wide").count('"clear"') >= 4, 50, pause_seconds=0.2)
 recorder.stdin.close()
 assert recorder.wait() == 0
 assert report("wide", "--top", "100000").count("(cold)") > 59_000
 assert plan("wide", "--memory", "1M", exit_code=1)["scenes"][0]["after"] > 60_000 * 4096
 
 # A list that's this long is slow to read, and a tester may press Ctrl-C all the while.
-command = [PROGRAM, "record", str(os.getpid()), "-o", "impatient", "-w", "1ms"]
+command = record_command(os.getpid(), "impatient", "-w", "1ms")
 recorder = subprocess.Popen(command, stdin=subprocess.PIPE, stderr=subprocess.PIPE)
 assert recorder.stderr.readline().startswith(b"recording")
 time.sleep(0.05)

@@ -4,10 +4,10 @@ import json
 import os
 import signal
 import subprocess
-import time
 from pathlib import Path
 
-PROGRAM = os.environ["PROGRAM"]
+from recorders import PROGRAM, record_command, wait_until, written
+
 KIB, MIB = 1 << 10, 1 << 20
 WORLD, FRAME = "[anon 100000000]", "[anon 200000000]"
 LONGEST_MS = 400
@@ -18,22 +18,17 @@ assert game.stdout.readline() == b"menu\n"
 
 
 def record(out, env=None):
-    command = [PROGRAM, "record", str(game.pid), "-o", out, "--scene", "menu"]
-    command += ["-w", "200ms", "-w", f"{LONGEST_MS}ms"]
+    lengths = ["-w", "200ms", "-w", f"{LONGEST_MS}ms"]
+    command = record_command(game.pid, out, "--scene", "menu", *lengths)
     return subprocess.Popen(command, stdin=subprocess.PIPE, bufsize=0, env=env)
 
 
 def events(path):
-    lines = Path(path).read_text().split("\n")[1:-1] if Path(path).exists() else []
-    return [json.loads(line)["what"] for line in lines]
+    return [json.loads(line)["what"] for line in written(path).split("\n")[1:-1]]
 
 
-# The test waits for the recording and not for the clock, so a slow machine can't fail it.
 def wait_for(path, count, is_wanted, since=0):
-    deadline = time.monotonic() + 30
-    while sum(map(is_wanted, events(path)[since:])) < count:
-        assert time.monotonic() < deadline, "the recorder made no progress"
-        time.sleep(0.01)
+    wait_until(recorder, lambda: sum(map(is_wanted, events(path)[since:])) >= count)
 
 
 def wait_for_windows(path, count):

@@ -7,9 +7,9 @@ import pty
 import signal
 import subprocess
 import time
-from pathlib import Path
 
-PROGRAM = os.environ["PROGRAM"]
+from recorders import PROGRAM, record_command, wait_until, written
+
 MIB = 1 << 20
 
 
@@ -37,16 +37,13 @@ def start_at_terminal(command, is_controlling):
 
 boss, movies = load_file("boss.pak", 24 * MIB), load_file("movies.pak", 32 * MIB)
 for stop in ["EOF", "SIGINT", "SIGTERM", "SIGHUP", "terminal", "controlling terminal"]:
-    out = Path(f"{stop}.jsonl")
-    command = [PROGRAM, "record", str(os.getpid()), "-o", out, "-w", "1s"]
+    out = f"{stop}.jsonl"
+    command = record_command(os.getpid(), out, "-w", "1s")
     if stop.endswith("terminal"):
         recorder, terminal = start_at_terminal(command, stop != "terminal")
     else:
         recorder = subprocess.Popen(command, stdin=subprocess.PIPE)
-    deadline = time.monotonic() + 30
-    while not out.exists() or out.read_text().count('"clear"') < 4:
-        assert time.monotonic() < deadline, "the recorder made no progress"
-        time.sleep(0.01)
+    wait_until(recorder, lambda: written(out).count('"clear"') >= 4)
 
     time.sleep(0.4)  # This is well clear of both ends of the fourth window.
     assert not any(boss[:: mmap.PAGESIZE])

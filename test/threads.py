@@ -1,12 +1,11 @@
 #!/usr/bin/env python3
 # Records a process on the real kernel while its threads end, the first one among them.
-import os
 import subprocess
 import sys
 import time
 from pathlib import Path
 
-PROGRAM = os.environ["PROGRAM"]
+from recorders import record_command, wait_until, written
 
 # The first line of input ends a worker, the second ends the main thread, and the third the game.
 GAME = """
@@ -30,43 +29,35 @@ worker = int(game.stdout.readline())
 
 
 def record(pid, out, *options):
-    command = [PROGRAM, "record", str(pid), "-o", out, "-w", "20ms", *options]
+    command = record_command(pid, out, "-w", "20ms", *options)
     return subprocess.Popen(command, stdin=subprocess.PIPE)
-
-
-def wait_until(is_done):
-    deadline = time.monotonic() + 30
-    while not is_done():
-        assert recorder.poll() is None, "the recording ended before the game did"
-        assert time.monotonic() < deadline, "nothing happened"
-        time.sleep(0.01)
 
 
 # A reading of a thread that has ended has no regions.
 def windows():
-    return Path("run").read_text().count('"[stack]"') if Path("run").exists() else 0
+    return written("run").count('"[stack]"')
 
 
 def wait_for_windows():
     wanted = windows() + 3
-    wait_until(lambda: windows() >= wanted)
+    wait_until(recorder, lambda: windows() >= wanted)
 
 
 recorder = record(worker, "run")
 wait_for_windows()
 
 game.stdin.write(b"\n")
-wait_until(lambda: not Path(f"/proc/{worker}").exists())
+wait_until(recorder, lambda: not Path(f"/proc/{worker}").exists())
 wait_for_windows()
 assert record(game.pid, "second").wait(30) == 2
 
 game.stdin.write(b"\n")
-wait_until(lambda: "zombie" in Path(f"/proc/{game.pid}/status").read_text())
+wait_until(recorder, lambda: "zombie" in Path(f"/proc/{game.pid}/status").read_text())
 wait_for_windows()
 
 game.stdin.write(b"\n")
 assert recorder.wait(30) == 0 and game.wait() == 0
-assert windows() == Path("run").read_text().count('"reading"')
+assert windows() == written("run").count('"reading"')
 
 # After a line of input, each of this game's threads starts the next one and exits.
 RELAY = """
@@ -84,7 +75,7 @@ game = subprocess.Popen([sys.executable, "-c", RELAY], stdin=subprocess.PIPE, bu
 try:
     Path("run").unlink()
     recorder = record(game.pid, "run", "-w", "10m")
-    wait_until(lambda: windows() == 1)
+    wait_until(recorder, lambda: windows() == 1)
     game.stdin.write(b"\n")
     time.sleep(3)
     assert recorder.poll() is None, "the recording ended before the game did"
