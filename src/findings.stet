@@ -130,34 +130,36 @@ fn judge_scene(
 }
 
 pub fn judge(playtest: Playtest, budget: Amount, min_windows: MinWindows) -> Findings {
+  spec header = playtest.timeline.header
+  spec events = playtest.timeline.events
   claim result.budget == budget and result.sampling.min_windows == min_windows
-  claim result.is_complete == history.is_complete(playtest.events)
-  claim playtest.header.windows_ms.has(result.sampling.longest_ms)
-  claim every length in playtest.header.windows_ms { length <= result.sampling.longest_ms }
+  claim result.is_complete == history.is_complete(events)
+  claim header.windows_ms.has(result.sampling.longest_ms)
+  claim every length in header.windows_ms { length <= result.sampling.longest_ms }
 
   // Each scene that was played is reported, from just its own valid windows.
   claim every name: Text {
     (any scene in result.scenes { scene.name == name })
-      == history.was_played(playtest.header.first_scene, playtest.events, name)
+      == history.was_played(header.first_scene, events, name)
   }
 
   claim every scene in result.scenes {
-    windows = history.valid_windows_in(playtest.header.first_scene, playtest.events, scene.name)
+    windows = history.valid_windows_in(header.first_scene, events, scene.name)
     promises.has_right_verdict(scene, windows, budget, result.sampling)
       and promises.has_right_cold(scene, windows, result.sampling)
       and promises.has_right_peak(scene, windows)
-      and promises.has_right_curve(scene, windows, playtest.header.windows_ms)
-      and promises.are_right_regions(scene.regions, windows, playtest.header.windows_ms)
+      and promises.has_right_curve(scene, windows, header.windows_ms)
+      and promises.are_right_regions(scene.regions, windows, header.windows_ms)
   }
 
   claim every scene in result.scenes {
-    (first_scene, longest_ms) = (playtest.header.first_scene, result.sampling.longest_ms)
-    scene.unread_windows
-      == history.unread_windows_in(first_scene, playtest.events, longest_ms, scene.name)
+    scene.unread_windows == history.unread_windows_in(
+      header.first_scene, events, result.sampling.longest_ms, scene.name,
+    )
   }
 
   // The rest goes by all of the recording's valid windows.
-  spec valid = history.valid_windows(playtest.events)
+  spec valid = history.valid_windows(events)
   claim result.is_over_budget() == promises.exceeds(valid, budget)
   claim result.is_undersampled == promises.is_short(valid, result.sampling)
   claim every name: Text {
@@ -169,16 +171,17 @@ pub fn judge(playtest: Playtest, budget: Amount, min_windows: MinWindows) -> Fin
   claim promises.has_right_sizes(result.cold_files, valid)
   claim promises.has_right_sizes(result.cold_other, valid)
 
-  proof promises.exceeds_in_a_scene(playtest, playtest.events.size, budget)
-  lengths = playtest.header.windows_ms
-  sampling = Sampling { longest_ms: playtest.header.longest_ms(), min_windows }
+  proof promises.exceeds_in_a_scene(playtest.timeline, events.size, budget)
+  timeline = playtest.timeline
+  lengths = timeline.header.windows_ms
+  sampling = Sampling { longest_ms: timeline.header.longest_ms(), min_windows }
   cold = cold_regions(playtest.whole.cold(sampling), region => {
     playtest.scenes.any((_, scene) => scene.touched_in_discarded.has(region))
   })
 
   Findings {
-    program: playtest.header.program,
-    is_complete: playtest.has_ended,
+    program: timeline.header.program,
+    is_complete: timeline.has_ended,
     budget,
     sampling,
     is_undersampled: playtest.whole.is_undersampled(sampling),
@@ -188,7 +191,7 @@ pub fn judge(playtest: Playtest, budget: Amount, min_windows: MinWindows) -> Fin
       (name, scene) => judge_scene(
         name,
         scene,
-        playtest.unread.counts.get(name) else 0,
+        timeline.unread.get(name) else 0,
         lengths,
         budget,
         sampling,

@@ -100,6 +100,25 @@ pub spec fn was_touched_in(first_scene: Text, events: [What], scene: Text, regio
     or was_touched_in(first_scene, earlier, scene, region)
 }
 
+// One of the recordings that a plan pools.
+pub spec data Played { first_scene: Text, events: List<What> }
+
+pub spec fn was_played_by_any(recordings: [Played], scene: Text) -> Bool {
+  any played in recordings { was_played(played.first_scene, played.events, scene) }
+}
+
+pub spec fn pooled_windows_in(recordings: [Played], scene: Text) -> [Reading] {
+  last = recordings.last() else return []
+  pooled_windows_in(recordings[..recordings.size - 1], scene)
+    + valid_windows_in(last.first_scene, last.events, scene)
+}
+
+pub spec fn was_touched_by_any(recordings: [Played], scene: Text, region: Text) -> Bool {
+  any played in recordings {
+    was_touched_in(played.first_scene, played.events, scene, region)
+  }
+}
+
 // The reading that's taken on stopping changes no scene's valid windows, so it changes none of the
 // amounts, verdicts and cold lists, which `findings.judge` takes from those alone.
 pub proof fn last_reading_counts_for_nothing(first_scene: Text, events: [What], last: LastReading) {

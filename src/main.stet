@@ -150,9 +150,12 @@ fn report(file: cli.File, options: Report) -> u8 {
   } else {
     last Playtest.load returned loaded
       and result
-        == if promises.exceeds(history.valid_windows(loaded.events), options.budget.bytes) {
+        == if promises.exceeds(
+          history.valid_windows(loaded.timeline.events),
+          options.budget.bytes,
+        ) {
           1
-        } else if promises.was_judged(loaded, options.min_windows, options.allow_short) {
+        } else if promises.was_judged(loaded.timeline, options.min_windows, options.allow_short) {
           0
         } else {
           3

@@ -172,7 +172,7 @@ pub fn make(
   }
 
   claim every scene in result.scenes {
-    windows = history.valid_windows_in("", pool.events, scene.name)
+    windows = history.pooled_windows_in(pool.recordings, scene.name)
     plan_promises.has_right_verdict(scene, windows, limit, sampling)
       and is_most_without(scene.loaded, windows, [])
       and is_most_without(scene.after, windows, scene.unload)
@@ -185,19 +185,19 @@ pub fn make(
   // Nobody is told to unload a file from a scene where a window saw it touched.
   claim every scene in result.scenes {
     every file in scene.unload {
-      not history.was_touched_in("", pool.events, scene.name, file.name)
+      not history.was_touched_by_any(pool.recordings, scene.name, file.name)
     }
   }
 
   claim every file in result.never_used {
     every scene: Text {
-      not history.was_touched_in("", pool.events, scene, file.name)
+      not history.was_touched_by_any(pool.recordings, scene, file.name)
     }
   }
 
   // A scene isn't said to fit for lack of evidence, or if any valid window wouldn't have.
   claim every scene in result.scenes {
-    windows = history.valid_windows_in("", pool.events, scene.name)
+    windows = history.pooled_windows_in(pool.recordings, scene.name)
     if scene.verdict is :fits | :fits_after_unloading {
       not promises.is_short(windows, sampling) and fits_without(windows, scene.unload, limit)
     }

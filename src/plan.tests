@@ -1,6 +1,6 @@
 // Compares a plan with a model that works straight from the rules, on the whole list of windows.
 import random
-import ./recording { LastReading, Mark, What }
+import ./recording { Event, Header, LastReading, Mark, What }
 import ./roots { Roots }
 import ./samples { window }
 
@@ -36,10 +36,16 @@ fn draw_sweep(edit rng: random.Rng) -> Sweep {
   }
 }
 
+fn header(first_scene: Str) -> Header {
+  Header { program: "game", pid: 7, windows_ms: [100, 1000], first_scene }
+}
+
 fn plan_of(sweeps: [Sweep], limit: Amount) -> Plan {
   roots = Roots.new(["/game", "/dlc"])
   var pool = Pool.new()
+  var timeline = pool.begin(header(sweeps[0].scene))
   for sweep in sweeps {
+    if timeline.has_ended { timeline = pool.begin(header(sweep.scene)) }
     seen =
       window(if sweep.is_long { 1000 } else { 100 }, sweep.regions.map(r => (r.0[..], r.1, r.2)))
     mark = What.mark(Mark { scene: sweep.scene })
@@ -49,7 +55,9 @@ fn plan_of(sweeps: [Sweep], limit: Amount) -> Plan {
       :stopped => [:last_reading(LastReading { memory: seen.memory }), :end]
     }
 
-    for what in [mark, :clear] + ending { pool.add(roots.rename(what)) }
+    for what in [mark, :clear] + ending {
+      pool.add(edit timeline, Event { at_ms: 0, what: roots.rename(what) })
+    }
   }
 
   make(pool, "game", true, Map(), limit, Sampling { longest_ms: 1000, min_windows: 2 })

@@ -31,7 +31,7 @@ test "a window that crosses a scene change counts toward neither scene, and visi
   expect (menu.visits, menu.played_ms, menu.watched_ms, menu.discarded) == (2, 700, 200, 1)
   expect (cave.visits, cave.played_ms, cave.watched_ms, cave.discarded) == (1, 1100, 1000, 0)
   expect menu.lasted_ms == Map.of_pairs([(100, 120)])
-  expect menu.touched_in_discarded.keys() == ["[heap]"] and playtest.has_ended
+  expect menu.touched_in_discarded.keys() == ["[heap]"] and playtest.timeline.has_ended
 }
 
 fn on_gpu(amount: Amount) -> What {

@@ -1,25 +1,19 @@
-// Pools the scenes of several recordings. It takes their events as one long playtest, in which each
-// recording begins with a mark of its first scene.
-import ./history
+// Pools the scenes of several recordings, which are added one after another.
+import ./history { Played }
 import ./pooled_scene { PooledScene }
-import ./recording { Mark, What }
+import ./recording { Event, Header }
 import ./timeline { Timeline }
 
 pub type Pool {
   pub readonly scenes: Map<Text, PooledScene> = Map(),
-  timeline: Timeline = Timeline.new(""),  // Only the order of events matters, so its time stays 0.
-  pub readonly events: ProofOnly<List<What>> = proof_only([]),
+  pub readonly recordings: ProofOnly<List<Played>> = proof_only([]),
 }
-  claim @timeline.scene == history.scene_after("", @events)
-  claim @timeline.cleared_in() == history.scene_at_clear("", @events)
-  claim @timeline.has_changed_since_clear() == history.has_mark_since_clear(@events)
-
   // It has just the scenes that were played, and each has just what its own windows saw.
   claim every name: Text {
-    @scenes.has(name) == @events.has(:mark(Mark { scene: name }))
+    @scenes.has(name) == history.was_played_by_any(@recordings, name)
   }
   claim every name: Text {
-    valid = history.valid_windows_in("", @events, name)
+    valid = history.pooled_windows_in(@recordings, name)
     if @scenes.get(name) is some(scene) {
       identical(scene.windows, valid)
     } else {
@@ -29,36 +23,48 @@ pub type Pool {
   claim every name: Text {
     every file: Text {
       (@scenes.get(name) is some(scene) and scene.used.has(file))
-        == history.was_touched_in("", @events, name, file)
+        == history.was_touched_by_any(@recordings, name, file)
     }
   }
 
 pub fn Pool.new() -> Pool {
-  claim result.events.is_empty()
+  claim result.recordings.is_empty()
 
   Pool {}
 }
 
-pub fn Pool.add(edit self, what: What) {
-  claim if succeeds { identical(@events, old @events + [what]) }
+pub spec fn played(timeline: Timeline) -> Played {
+  Played { first_scene: timeline.header.first_scene, events: timeline.events }
+}
 
-  match what {
-    :mark(mark) => {
-      @timeline.mark(mark.scene)
-      _ = @scenes.get_or_insert(mark.scene, PooledScene.new())
-    }
-    :clear => @timeline.clear()
-    :reading(window) => {
-      span = @timeline.read()
-      if span.is_valid {
-        @scenes[span.scene].keep(window)
-      } else {
-        @scenes[span.scene].note_use(window.memory)
-      }
-    }
-    :last_reading(last) => @scenes[@timeline.scene_at_clear()].note_use(last.memory)
-    :end => {}
+// Begins the next recording, and returns the timeline to add its events with.
+pub fn Pool.begin(edit self, header: Header) -> Timeline {
+  claim identical(result, Timeline.new(header))
+  claim identical(@recordings, old @recordings + [played(result)])
+
+  timeline = Timeline.new(header)
+  _ = @scenes.get_or_insert(header.first_scene, PooledScene.new())
+  @recordings = proof_only(@recordings + [played(timeline)])
+  timeline
+}
+
+pub fn Pool.add(edit self, edit timeline: Timeline, event: Event) {
+  proved require @recordings.last() is some(last) and identical(last, played(timeline))
+
+  spec earlier = (old @recordings)[..(old @recordings).size - 1]
+  claim timeline.header == old timeline.header
+  claim fails == not (old timeline).allows(event)
+  claim if succeeds {
+    identical(timeline.events, old timeline.events + [event.what])
+      and identical(@recordings, earlier + [played(timeline)])
   }
 
-  @events = proof_only(@events + [what])
+  match timeline.add(event) {
+    :entered(scene) => _ = @scenes.get_or_insert(scene, PooledScene.new())
+    :valid(span, window) => @scenes[span.scene].keep(window)
+    :discarded(span, seen) => @scenes[span.scene].note_use(seen)
+    :cleared | :ended => {}
+  }
+
+  @recordings = proof_only(earlier + [played(timeline)])
 }

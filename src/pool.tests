@@ -1,10 +1,16 @@
-import ./recording { LastReading, Mark }
+import ./recording { LastReading, Mark, What }
 import ./samples { window }
 import ./tally { Sampling }
 
-fn pool_of(events: [What]) -> Pool {
+// Each recording begins in the cave.
+fn pool_of(recordings: [List<What>]) -> Pool {
+  header = Header { program: "game", pid: 7, windows_ms: [100], first_scene: "cave" }
   var pool = Pool.new()
-  for what in events { pool.add(what) }
+  for events in recordings {
+    var timeline = pool.begin(header)
+    for what in events { pool.add(edit timeline, Event { at_ms: 0, what }) }
+  }
+
   pool
 }
 
@@ -17,9 +23,9 @@ fn spare_size(pool: Pool, scene: Str) -> Int? {
 }
 
 test "visits that are each too short can make a file spare, at the least that was loaded" {
-  first: List<What> = [mark("cave"), :clear, reading(30, 0), :end]
-  expect spare_size(pool_of(first), "cave") is none
-  expect spare_size(pool_of(first + [mark("cave"), :clear, reading(20, 0)]), "cave") == 20
+  first: List<What> = [:clear, reading(30, 0), :end]
+  expect spare_size(pool_of([first]), "cave") is none
+  expect spare_size(pool_of([first, [:clear, reading(20, 0)]]), "cave") == 20
 }
 
 test "a file isn't spare in a scene where another tester used it, or didn't have it" {
@@ -31,13 +37,13 @@ test "a file isn't spare in a scene where another tester used it, or didn't have
     [:last_reading(LastReading { memory: window(0, [("a", 30, 1)]).memory })],
   )
   first = [mark("shop")] + cold + [mark("cave")] + cold + [:end]
-  second = [mark("cave"), :clear] + other
-  pool = pool_of(each(first + second, second + first))
+  second = [What.clear] + other
+  pool = pool_of(each([first, second], [second, first]))
   expect spare_size(pool, "cave") is none and spare_size(pool, "shop") == 30
 }
 
 test "idle memory goes by the valid windows that had the file" {
-  events: List<What> = [mark("cave"), :clear, reading(50, 45), reading(0, 0), reading(20, 0)]
-  pool = pool_of(events + [mark("cave"), reading(90, 90)])
+  events: List<What> = [:clear, reading(50, 45), reading(0, 0), reading(20, 0)]
+  pool = pool_of([events + [mark("cave"), reading(90, 90)]])
   expect pool.scenes["cave"].files["a"].idle == 5 and pool.scenes["cave"].loaded == [50, 0, 20]
 }

@@ -3,9 +3,9 @@ import ./curve { Sample }
 import ./findings { ColdRegion, Region, SceneFindings }
 import ./history { valid_windows, valid_windows_in }
 import ./memory { Amount, Usage }
-import ./playtest { Playtest }
 import ./recording { Millis, Reading }
 import ./tally { MinWindows, Sampling, Tally, is_least_loaded, shows_untouched }
+import ./timeline { Timeline }
 
 pub spec fn is_short(windows: [Reading], sampling: Sampling) -> Bool {
   windows.count(window => window.window_ms == sampling.longest_ms) < sampling.min_windows
@@ -16,18 +16,18 @@ pub spec fn exceeds(windows: [Reading], budget: Amount) -> Bool {
 }
 
 // Each valid window belongs to a scene, so a recording is over the budget just when a scene is.
-pub proof fn exceeds_in_a_scene(playtest: Playtest, count: Int, budget: Amount) {
-  require 0 <= count <= playtest.events.size
+pub proof fn exceeds_in_a_scene(timeline: Timeline, count: Int, budget: Amount) {
+  require 0 <= count <= timeline.events.size
 
-  spec first_scene = playtest.header.first_scene
-  spec events = playtest.events[..count]
+  spec first_scene = timeline.header.first_scene
+  spec events = timeline.events[..count]
   claim exceeds(valid_windows(events), budget) == any scene: Text {
     exceeds(valid_windows_in(first_scene, events, scene), budget)
   }
 
   if not events.is_empty() {
     earlier = events[..events.size - 1]
-    exceeds_in_a_scene(playtest, count - 1, budget)
+    exceeds_in_a_scene(timeline, count - 1, budget)
     current = history.scene_after(first_scene, earlier)
     is_over = events[events.size - 1] is :reading(window)
       and not history.has_mark_since_clear(earlier)
@@ -47,9 +47,9 @@ pub proof fn exceeds_in_a_scene(playtest: Playtest, count: Int, budget: Amount) 
 }
 
 // Whether enough was recorded for a pass, given that no window is over the budget.
-pub spec fn was_judged(playtest: Playtest, min_windows: MinWindows, excused: [Text]) -> Bool {
-  (first_scene, events) = (playtest.header.first_scene, playtest.events)
-  longest_ms = playtest.header.windows_ms.max() else return false
+pub spec fn was_judged(timeline: Timeline, min_windows: MinWindows, excused: [Text]) -> Bool {
+  (first_scene, events) = (timeline.header.first_scene, timeline.events)
+  longest_ms = timeline.header.windows_ms.max() else return false
   sampling = Sampling { longest_ms, min_windows }
   history.is_complete(events)
     and (any scene: Text {

@@ -2,11 +2,11 @@
 import cli
 import io
 import ./findings { Doubt }
-import ./memory { Amount, Snapshot }
+import ./memory { Amount }
 import ./plan { Plan }
-import ./playtest { BadLine, Playtest }
-import ./pool { Pool }
-import ./recording { Damaged, Event, Header, Reading, What }
+import ./playtest { BadLine }
+import ./pool { Pool, played }
+import ./recording { Damaged, Event, Header, What }
 import ./roots { Roots, unlisted }
 import ./tally { MinWindows, Sampling }
 
@@ -14,7 +14,6 @@ pub data Run {
   file: Text,
   header: Header,
   is_complete: Bool,
-  // These are counted here, since in the pool the next run's clear would close this one's window.
   unread: Map<Text, Size>,
   shows_a_file: Bool,
   digest: [u8; 32],
@@ -33,53 +32,44 @@ fn shows_a_file(what: What) -> Bool {
   }
 }
 
-fn without_regions(event: Event) -> Event {
-  :reading(window) = event.what else return event
-  what = What.reading(Reading { window_ms: window.window_ms, memory: Snapshot.new() })
-  Event { at_ms: event.at_ms, what }
-}
-
 fn add_run(edit pool: Pool, path: Path, file: Str, roots: Roots) -> Run {
-  // The pool gets a mark of the first scene, and then each of the file's events, renamed.
-  claim before Pool.add(_, what) {
-    if recording.Reader.next_event called {
-      last recording.Reader.next_event returned some(event)
-        and last Roots.rename(_, original) returned renamed
-        and identical(original, event.what)
-        and identical(what, renamed)
-    } else {
-      last recording.Reader.header returned header
-        and what is :mark(mark)
-        and mark.scene == header.first_scene
-    }
+  // The pool gets one more recording, with the file's header and each of its events, renamed.
+  claim before Pool.begin(_, begun) {
+    last recording.Reader.header returned header and begun == header
+  }
+
+  claim before Pool.add(_, _, added) {
+    last recording.Reader.next_event returned some(event)
+      and last Roots.rename(_, original) returned renamed
+      and identical(original, event.what)
+      and identical(added.what, renamed)
+      and added.at_ms == event.at_ms
   }
 
   claim if succeeds {
     last recording.Reader.next_event returned none
-      and pool.events.size == old pool.events.size + recording.Reader.next_event.calls.size
+      and pool.recordings.last() is some(last)
+      and identical(pool.recordings, old pool.recordings + [last])
+      and last.events.size + 1 == recording.Reader.next_event.calls.size
   }
 
   var reader = recording.Reader.open_hashed(path)
   {
-    header = reader.header()
-    var playtest = Playtest.new(header), has_file = false
-    pool.add(:mark(recording.Mark { scene: header.first_scene }))
+    var timeline = pool.begin(reader.header()), has_file = false
     while reader.next_event() is some(event) {
-      invariant pool.events.size
-        == old pool.events.size + 1 + recording.Reader.next_event.calls.size
+      invariant identical(pool.recordings, old pool.recordings + [played(timeline)])
+      invariant timeline.events.size == recording.Reader.next_event.calls.size
 
-      // This refuses just what `report` does. Tallying the regions too would double the time.
-      playtest.add(without_regions(event))
-      renamed = roots.rename(event.what)
-      has_file = has_file or shows_a_file(renamed)
-      pool.add(renamed)
+      what = roots.rename(event.what)
+      has_file = has_file or shows_a_file(what)
+      pool.add(edit timeline, Event { at_ms: event.at_ms, what })
     }
 
     Run {
       file,
-      header,
-      is_complete: playtest.has_ended,
-      unread: playtest.unread.counts,
+      header: timeline.header,
+      is_complete: timeline.has_ended,
+      unread: timeline.unread,
       shows_a_file: has_file,
       digest: reader.digest(),
     }

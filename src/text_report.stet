@@ -173,7 +173,9 @@ pub fn render(found: Findings, played: Playtest, top: Int) -> Text {
 
   // A table's last row is made from just its own scene's valid windows.
   claim before region_rows.split(scene, amounts, own_rows) {
-    valid = history.valid_windows_in(played.header.first_scene, played.events, scene.name)
+    valid = history.valid_windows_in(
+      played.timeline.header.first_scene, played.timeline.events, scene.name,
+    )
     found.scenes.has(scene) and identical(amounts.windows, valid) and own_rows == top
   }
 

@@ -1,93 +1,169 @@
-// Follows a recording's events, and decides which windows are valid. That goes by the order of the
-// events and not by their times, so two events in the same millisecond can't be confused.
-import ./recording { Damaged, Millis }
+// Follows one recording's events, for a report or a plan. It alone decides which events are
+// refused, which scene a window belongs to, and whether that's valid, discarded or unread. That
+// goes by the order of the events and not by their times, so two in one millisecond can't be
+// confused.
+import ./history
+import ./memory { Snapshot }
+import ./recording { Damaged, Event, Header, Millis, Reading, What }
 
 // The stretch of play that one reading covers.
 pub data Span {
   scene: Text,  // the scene in which the flags were cleared
   from: Millis,
   to: Millis,
-  is_valid: Bool,
 } where from <= to
 
-type Sweep { scene: Text, from: Millis, is_crossed: Bool }
+// What an event means for the scenes.
+pub type Step =
+  | entered(scene: Str)
+  | cleared
+  | valid(span: Span, window: read Reading)
+  | discarded(span: Span, seen: read Snapshot)
+  | ended
+
+type Sweep {
+  scene: Text,
+  from: Millis,
+  is_cut: Bool = false,         // a mark has come since its clear
+  awaits_reading: Bool = true,  // it has had no discarded reading, and none of the longest length
+}
 
 pub type Timeline {
+  pub readonly header: Header,
   pub readonly scene: Text,
   pub readonly now: Millis = 0,
+  pub readonly has_ended: Bool = false,
+  pub readonly unread: Map<Text, Size> = Map(),  // how many windows, for each scene that has any
   sweep: Sweep? = none,
+  longest_ms: Millis,
+  pub readonly events: ProofOnly<List<What>> = proof_only([]),
   marks: ProofOnly<List<Millis>> = proof_only([]),
-  marks_at_clear: ProofOnly<List<Millis>> = proof_only([]),
   valid_spans: ProofOnly<List<(Millis, Millis)>> = proof_only([]),
 }
+  claim @longest_ms == @header.longest_ms()
+  claim @scene == history.scene_after(@header.first_scene, @events)
+  claim @has_ended == history.is_complete(@events)
+  claim @sweep?.scene == history.scene_at_clear(@header.first_scene, @events)
+  claim (@sweep?.awaits_reading else false) == history.awaits_reading(@events, @longest_ms)
+  claim if @sweep is some(sweep) {
+    sweep.from <= @now and sweep.is_cut == history.has_mark_since_clear(@events)
+  }
+
+  // Each unread window counts once, for the scene in which it began.
+  claim every scene: Text {
+    (@unread.get(scene) else 0)
+      == history.unread_windows_in(@header.first_scene, @events, @longest_ms, scene)
+  }
+
   // No scene change ever falls inside a window that was called valid, even one that's marked later.
+  // The claims above go by order, and this goes by time.
   claim every span in @valid_spans {
     span.1 <= @now and every mark in @marks { mark <= span.0 or span.1 <= mark }
   }
   claim every mark in @marks { mark <= @now }
-  claim @marks_at_clear.size <= @marks.size
-  claim if @sweep is some(sweep) {
-    sweep.from <= @now and sweep.is_crossed == (@marks.size > @marks_at_clear.size)
-  }
-  claim if @sweep is some(sweep) and not sweep.is_crossed {
+  claim if @sweep is some(sweep) and not sweep.is_cut {
     sweep.scene == @scene and every mark in @marks { mark <= sweep.from }
   }
 
-pub fn Timeline.new(first_scene: Str) -> Timeline { Timeline { scene: first_scene } }
+pub fn Timeline.new(header: Header) -> Timeline {
+  claim result.header == header and result.events.is_empty() and result.now == 0
 
-pub spec fn Timeline.was_cleared(self) -> Bool { @sweep is not none }
+  Timeline { header, scene: header.first_scene, longest_ms: header.longest_ms() }
+}
 
-pub spec fn Timeline.cleared_in(self) -> Text? { @sweep?.scene }
+// Whether a recorder could write this event next.
+pub spec fn Timeline.allows(self, event: Event) -> Bool {
+  was_cleared = history.scene_at_clear(@header.first_scene, @events) is not none
+  not history.is_complete(@events) and @now <= event.at_ms and match event.what {
+    :reading(window) => was_cleared and @header.windows_ms.has(window.window_ms)
+    :last_reading(_) => was_cleared
+    :mark(_) | :clear | :end => true
+  }
+}
 
-pub spec fn Timeline.has_changed_since_clear(self) -> Bool { @marks.size > @marks_at_clear.size }
-
-pub fn Timeline.advance(edit self, to: Millis) {
-  claim fails == (to < old @now)
-  claim if succeeds { @now == to }
-
-  if to < @now {
-    fail Damaged { reason: "its time is before the last event's" }
+fn Timeline.refusal(self, event: Event) -> Text? {
+  if @has_ended { return "it comes after the recording's end" }
+  if event.at_ms < @now { return "its time is before the last event's" }
+  if event.what is :reading(window) and not @header.windows_ms.has(window.window_ms) {
+    return "the header has no window of {window.window_ms} ms"
   }
 
-  @now = to
-}
-
-pub fn Timeline.mark(edit self, scene: Str) {
-  claim @scene == scene and @marks == old @marks + [@now]
-  claim @has_changed_since_clear()
-
-  if edit @sweep is some(sweep) { sweep.is_crossed = true }
-  @scene = scene
-  @marks = proof_only(@marks + [@now])
-}
-
-pub fn Timeline.clear(edit self) {
-  claim @was_cleared() and not @has_changed_since_clear()
-
-  @sweep = Sweep { scene: @scene, from: @now, is_crossed: false }
-  @marks_at_clear = proof_only(@marks)
-}
-
-fn Timeline.open_sweep(self) -> Sweep {
-  @sweep else fail Damaged { reason: "the flags were read before they were cleared" }
-}
-
-// Returns the scene in which the open window began.
-pub fn Timeline.scene_at_clear(self) -> Text { @open_sweep().scene }
-
-// Returns the window that ends now.
-pub fn Timeline.read(edit self) -> Span {
-  claim fails == not @was_cleared()
-  claim if succeeds { result.is_valid == not @has_changed_since_clear() }
-  claim if succeeds and result.is_valid {
-    result.scene == @scene and @valid_spans == old @valid_spans + [(result.from, result.to)]
+  if event.what is :reading(_) | :last_reading(_) and @sweep is none {
+    return "the flags were read before they were cleared"
   }
 
-  sweep = @open_sweep()
-  span = Span { scene: sweep.scene, from: sweep.from, to: @now, is_valid: not sweep.is_crossed }
-  if span.is_valid {
-    @valid_spans = proof_only(@valid_spans + [(span.from, span.to)])
+  none
+}
+
+// Whether this is what `what` means, when it follows the `earlier` events.
+spec fn Step.is_right(self, first_scene: Text, earlier: [What], what: What) -> Bool {
+  began_in = history.scene_at_clear(first_scene, earlier)
+  match what {
+    :mark(mark) => self is :entered(scene) and scene == mark.scene
+    :clear => self is :cleared
+    :reading(window) => if history.has_mark_since_clear(earlier) {
+      self is :discarded(span, seen) and span.scene == began_in and identical(seen, window.memory)
+    } else {
+      self is :valid(span, kept)
+        and span.scene == began_in
+        and span.scene == history.scene_after(first_scene, earlier)
+        and identical(kept, window)
+    }
+    :last_reading(last) =>
+      self is :discarded(span, seen) and span.scene == began_in and identical(seen, last.memory)
+    :end => self is :ended
+  }
+}
+
+pub fn Timeline.add(edit self, event: Event) -> Step {
+  claim fails == not (old self).allows(event)
+  claim if fails { identical(self, old self) }
+  claim if succeeds {
+    @header == old @header
+      and @now == event.at_ms
+      and identical(@events, old @events + [event.what])
+      and result.is_right(@header.first_scene, old @events, event.what)
   }
 
-  span
+  claim if succeeds {
+    @marks == (if result is :entered(_) { old @marks + [@now] } else { old @marks })
+      and if result is :valid(span, _) { @valid_spans == old @valid_spans + [(span.from, span.to)] }
+  }
+
+  if @refusal(event) is some(reason) { fail Damaged { reason } }
+  @now = event.at_ms
+  @events = proof_only(@events + [event.what])
+  if event.what is :clear | :end and @sweep is some(sweep) and sweep.awaits_reading {
+    @unread.get_or_insert(sweep.scene, 0) += 1
+  }
+
+  match event.what {
+    :mark(mark) => {
+      @scene = mark.scene
+      if edit @sweep is some(sweep) { sweep.is_cut = true }
+      @marks = proof_only(@marks + [@now])
+      :entered(mark.scene)
+    }
+    :clear => {
+      @sweep = Sweep { scene: @scene, from: @now }
+      :cleared
+    }
+    :reading(window) => {
+      edit sweep = @sweep else panic("a reading with no clear was refused")
+      span = Span { scene: sweep.scene, from: sweep.from, to: @now }
+      if sweep.is_cut or window.window_ms == @longest_ms { sweep.awaits_reading = false }
+      if sweep.is_cut { return :discarded(span, window.memory) }
+      @valid_spans = proof_only(@valid_spans + [(span.from, span.to)])
+      :valid(span, window)
+    }
+    :last_reading(last) => {
+      edit sweep = @sweep else panic("a reading with no clear was refused")
+      sweep.awaits_reading = false
+      :discarded(Span { scene: sweep.scene, from: sweep.from, to: @now }, last.memory)
+    }
+    :end => {
+      @has_ended = true
+      :ended
+    }
+  }
 }
