@@ -1,11 +1,14 @@
 // A playtest judged against a budget. This is what `report` prints, as text or as JSON.
 import json { Json }
+import ./doubt { Doubt }
+import ./evidence
 import ./history
 import ./memory { Amount }
 import ./playtest { Playtest, Scene }
 import ./promises
 import ./recording { Millis }
-import ./tally { MinWindows, Sampling, Tally, Verdict }
+import ./sampling { MinWindows, Sampling }
+import ./tally { Tally, Verdict }
 
 pub data Findings {
   program: Text,
@@ -160,10 +163,10 @@ pub fn judge(playtest: Playtest, budget: Amount, min_windows: MinWindows) -> Fin
 
   // The rest goes by all of the recording's valid windows.
   spec valid = history.valid_windows(events)
-  claim result.is_over_budget() == promises.exceeds(valid, budget)
-  claim result.is_undersampled == promises.is_short(valid, result.sampling)
+  claim result.is_over_budget() == evidence.exceeds(valid, budget)
+  claim result.is_undersampled == evidence.is_short(valid, result.sampling)
   claim every name: Text {
-    is_cold = promises.is_cold(valid, result.sampling, name)
+    is_cold = evidence.is_cold(valid, result.sampling, name)
     promises.lists(result.cold_files, name) == (is_cold and memory.is_file(name))
       and promises.lists(result.cold_other, name) == (is_cold and not memory.is_file(name))
   }
@@ -206,24 +209,6 @@ pub fn Findings.is_over_budget(self) -> Bool {
   @scenes.any(scene => scene.verdict is :over_budget)
 }
 
-// A reason not to pass a recording, even if no scene is over the budget.
-pub type Doubt = cut_short | file_cut_short(file: Text) | undersampled(scene: Text) | nothing_judged
-
-// Each scene is its name, and whether it's undersampled, which those that `excused` names may be.
-pub fn sampling_doubts(scenes: [(Text, Bool)], excused: [Text]) -> List<Doubt> {
-  claim result.is_empty()
-    == ((any scene in scenes { not scene.1 })
-      and every scene in scenes { not scene.1 or excused.has(scene.0) })
-
-  var doubts = List<Doubt>()
-  for (name, is_undersampled) in scenes {
-    if is_undersampled and not excused.has(name) { doubts.push(:undersampled(name)) }
-  }
-
-  if scenes.all(((_, is_undersampled)) => is_undersampled) { doubts.push(:nothing_judged) }
-  doubts
-}
-
 pub fn Findings.doubts(self, excused: [Text]) -> List<Doubt> {
   claim result.is_empty()
     == (@is_complete
@@ -231,6 +216,6 @@ pub fn Findings.doubts(self, excused: [Text]) -> List<Doubt> {
       and every scene in @scenes { not scene.is_undersampled or excused.has(scene.name) })
 
   var doubts = List<Doubt>()
-  if not @is_complete { doubts.push(:cut_short) }
-  doubts + sampling_doubts(@scenes.map(scene => (scene.name, scene.is_undersampled)), excused)
+  if not @is_complete { doubts.push(:cut_short(none)) }
+  doubts + doubt.about_sampling(@scenes.map(scene => (scene.name, scene.is_undersampled)), excused)
 }

@@ -9,9 +9,12 @@ import settings
 import sockets
 import system
 import tasks
-import ./findings { Doubt }
+import ./doubt { Doubt }
+import ./evidence
+import ./findings
 import ./game { Game, Pid }
 import ./history
+import ./layout
 import ./memory
 import ./playtest { Playtest }
 import ./promises
@@ -19,8 +22,8 @@ import ./recorder
 import ./recording { Lengths }
 import ./roots { Roots }
 import ./runs
+import ./sampling { MinWindows }
 import ./smaps
-import ./tally { MinWindows }
 import ./text_plan
 import ./text_report
 
@@ -99,7 +102,7 @@ fn report_error(message: Str) -> u8 { io.report(2, "touched: {system.unquoted_li
 
 fn report_doubts(doubts: [Doubt]) -> u8 {
   // A log line would cut a long name short.
-  for doubt in doubts { io.print_error("touched: {text_report.describe(doubt)}") }
+  for doubt in doubts { io.print_error("touched: {doubt.message()}") }
   if doubts.is_empty() { 0 } else { 3 }
 }
 
@@ -150,7 +153,7 @@ fn report(file: cli.File, options: Report) -> u8 {
   } else {
     last Playtest.load returned loaded
       and result
-        == if promises.exceeds(
+        == if evidence.exceeds(
           history.valid_windows(loaded.timeline.events),
           options.budget.bytes,
         ) {
@@ -209,7 +212,7 @@ fn plan(files: Files, options: PlanOptions) -> u8 {
   }
 
   pooled = runs.load(files, Roots.new(options.roots)) catch e {
-    for message in e.messages { io.print_error("touched: {text_report.safe(message)}") }
+    for message in e.messages { io.print_error("touched: {layout.safe(message)}") }
     return 2
   }
 

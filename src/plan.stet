@@ -1,13 +1,13 @@
 // What to unload from each scene to fit in a given memory. This is what `plan` prints.
 import json { Json }
 import system
+import ./evidence
 import ./history
 import ./memory { Amount }
 import ./plan_promises { fits_without, is_most_without, is_ranked, is_right_unload, lists }
 import ./pool { Pool }
 import ./pooled_scene { PooledScene }
-import ./promises
-import ./tally { Sampling }
+import ./sampling { Sampling }
 
 const max_streamed = 5
 
@@ -199,7 +199,7 @@ pub fn make(
   claim every scene in result.scenes {
     windows = history.pooled_windows_in(pool.recordings, scene.name)
     if scene.verdict is :fits | :fits_after_unloading {
-      not promises.is_short(windows, sampling) and fits_without(windows, scene.unload, limit)
+      not evidence.is_short(windows, sampling) and fits_without(windows, scene.unload, limit)
     }
   }
 

@@ -1,10 +1,10 @@
 // What a plan has to say, given a pooled scene's windows. Only claims use this.
+import ./evidence { exceeds, is_least_loaded, is_short }
 import ./memory { Amount }
 import ./plan { File, ScenePlan }
 import ./pooled_scene { PooledScene }
-import ./promises { exceeds, is_short }
 import ./recording { Reading }
-import ./tally { Sampling, is_least_loaded }
+import ./sampling { Sampling }
 
 pub spec fn loaded_without(window: Reading, files: [File]) -> Int {
   window.memory.total.loaded - files.sum(file => window.memory.usage_of(file.name).loaded)

@@ -1,6 +1,6 @@
 import ./recording { LastReading, Mark, What }
 import ./samples { window }
-import ./tally { Sampling }
+import ./sampling { Sampling }
 
 // Each recording begins in the cave.
 fn pool_of(recordings: [List<What>]) -> Pool {

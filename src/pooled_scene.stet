@@ -1,9 +1,9 @@
 // What every tester's windows showed of one scene. Regions have their names in a plan by now.
+import ./evidence { is_cold, is_least_loaded, is_short, shows_untouched }
 import ./memory { Amount, Snapshot, Usage }
-import ./promises
 import ./recording { Millis, Reading }
 import ./roots
-import ./tally { Sampling, is_least_loaded, shows_untouched }
+import ./sampling { Sampling }
 
 pub data FileUse {
   idle: Amount,  // the least of loaded less touched, in the valid windows that had the file
@@ -122,13 +122,13 @@ pub fn PooledScene.keep(edit self, window: Reading) {
 }
 
 pub fn PooledScene.is_undersampled(self, sampling: Sampling) -> Bool {
-  claim result == promises.is_short(@windows, sampling)
+  claim result == is_short(@windows, sampling)
 
   @lengths.count(length => length == sampling.longest_ms) < sampling.min_windows
 }
 
 pub spec fn PooledScene.is_spare(self, sampling: Sampling, name: Text) -> Bool {
-  name != roots.unlisted and promises.is_cold(@windows, sampling, name) and not @used.has(name)
+  name != roots.unlisted and is_cold(@windows, sampling, name) and not @used.has(name)
 }
 
 // Returns the spare files, each with its cold size. None of it was touched, so it's all idle.

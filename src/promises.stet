@@ -1,19 +1,13 @@
 // What a report has to say, given the valid windows. Only claims use this.
 import ./curve { Sample }
+import ./evidence { exceeds, is_cold, is_least_loaded, is_short }
 import ./findings { ColdRegion, Region, SceneFindings }
 import ./history { valid_windows, valid_windows_in }
 import ./memory { Amount, Usage }
 import ./recording { Millis, Reading }
-import ./tally { MinWindows, Sampling, Tally, is_least_loaded, shows_untouched }
+import ./sampling { MinWindows, Sampling }
+import ./tally { Tally }
 import ./timeline { Timeline }
-
-pub spec fn is_short(windows: [Reading], sampling: Sampling) -> Bool {
-  windows.count(window => window.window_ms == sampling.longest_ms) < sampling.min_windows
-}
-
-pub spec fn exceeds(windows: [Reading], budget: Amount) -> Bool {
-  any window in windows { window.memory.total.touched > budget }
-}
 
 // Each valid window belongs to a scene, so a recording is over the budget just when a scene is.
 pub proof fn exceeds_in_a_scene(timeline: Timeline, count: Int, budget: Amount) {
@@ -73,10 +67,6 @@ pub spec fn has_right_verdict(
     and (scene.verdict is :over_budget) == exceeds(windows, budget)
     and (scene.verdict is :within_budget)
       == not (exceeds(windows, budget) or is_short(windows, sampling))
-}
-
-pub spec fn is_cold(windows: [Reading], sampling: Sampling, name: Text) -> Bool {
-  not is_short(windows, sampling) and every window in windows { shows_untouched(window, name) }
 }
 
 pub spec fn lists(cold: [ColdRegion], name: Text) -> Bool {

@@ -1,14 +1,14 @@
 // Reads the testers' recordings into one pool, and refuses those that don't belong together.
 import cli
 import io
-import ./findings { Doubt }
+import ./doubt { Doubt }
 import ./memory { Amount }
 import ./plan { Plan }
 import ./playtest { BadLine }
 import ./pool { Pool, played }
 import ./recording { Damaged, Event, Header, What }
 import ./roots { Roots, unlisted }
-import ./tally { MinWindows, Sampling }
+import ./sampling { MinWindows, Sampling }
 
 pub data Run {
   file: Text,
@@ -159,7 +159,7 @@ pub spec fn Pooled.was_judged(self, planned: Plan, excused: [Text]) -> Bool {
 pub fn Pooled.doubts(self, planned: Plan, excused: [Text]) -> List<Doubt> {
   claim result.is_empty() == @was_judged(planned, excused)
 
-  cut_short = @runs.filter(run => not run.is_complete).map(run => Doubt.file_cut_short(run.file))
+  cut_short = @runs.filter(run => not run.is_complete).map(run => Doubt.cut_short(run.file))
   scenes = planned.scenes.map(scene => (scene.name, scene.is_undersampled))
-  cut_short + findings.sampling_doubts(scenes, excused)
+  cut_short + doubt.about_sampling(scenes, excused)
 }

@@ -1,16 +1,9 @@
 // What a series of valid windows shows, whether they're one scene's or the whole recording's.
 import ./curve { Curve, Sample }
+import ./evidence { is_least_loaded, shows_untouched }
 import ./memory { Amount, Snapshot }
 import ./recording { Millis, Reading }
-
-pub spec fn shows_untouched(window: Reading, region: Text) -> Bool {
-  window.memory.regions.get(region) is some(usage) and usage.loaded > 0 and usage.touched == 0
-}
-
-pub spec fn is_least_loaded(windows: [Reading], region: Text, amount: Int) -> Bool {
-  (every window in windows { amount <= window.memory.usage_of(region).loaded })
-    and any window in windows { amount == window.memory.usage_of(region).loaded }
-}
+import ./sampling { Sampling }
 
 spec fn total_samples(windows: [Reading]) -> [Sample] {
   windows.map(window => Sample {
@@ -141,11 +134,6 @@ pub fn Tally.count(self, length_ms: Millis) -> Size {
 
   @counts.get(length_ms) else 0
 }
-
-pub type MinWindows = Int where it >= 1
-
-// It takes `min_windows` valid windows of the longest length to say what wasn't touched.
-pub data Sampling { longest_ms: Millis, min_windows: MinWindows }
 
 pub fn Tally.is_undersampled(self, sampling: Sampling) -> Bool {
   claim result

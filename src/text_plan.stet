@@ -1,8 +1,8 @@
 // Lays out a plan for a terminal: the verdicts, the files never used, and then each scene's files.
 import unicode
+import ./layout { indented, safe, size }
 import ./memory { Amount }
 import ./plan { File, Plan, ScenePlan }
-import ./text_report { indented, safe, size, undersampled_note, unmeasured_note, unread_note }
 
 fn verdict(scene: ScenePlan, limit: Amount) -> Text {
   match scene.verdict {
@@ -10,7 +10,7 @@ fn verdict(scene: ScenePlan, limit: Amount) -> Text {
     :fits_after_unloading => "fits after unloading"
     :too_big => {
       after = scene.after else panic("it takes a window to be too big")
-      "TOO BIG by {size(after - limit)}{undersampled_note(scene.is_undersampled)}"
+      layout.excess("TOO BIG", after - limit, scene.is_undersampled)
     }
     :unknown => "undersampled"
   }
@@ -19,9 +19,8 @@ fn verdict(scene: ScenePlan, limit: Amount) -> Text {
 fn summary(planned: Plan) -> Text {
   var rows: List<List<Text>> = [["Scene", "Loaded", "After", "Verdict"]]
   for scene in planned.scenes {
-    outcome = verdict(scene, planned.memory)
-      + unmeasured_note(scene.unmeasured)
-      + unread_note(scene.unread_windows)
+    outcome =
+      layout.with_notes(verdict(scene, planned.memory), scene.unmeasured, scene.unread_windows)
     rows.push([safe(scene.name), size(scene.loaded), size(scene.after), outcome])
   }
 

@@ -1,9 +1,8 @@
 // Lays out the findings for a terminal: the verdicts, what stayed cold, and then each scene.
-import printf
-import system
 import unicode
-import ./findings { ColdRegion, Doubt, Findings, Point, SceneFindings }
+import ./findings { ColdRegion, Findings, Point, SceneFindings }
 import ./history
+import ./layout { indented, safe, size }
 import ./ledger { Ledger }
 import ./memory { Amount }
 import ./playtest { Playtest }
@@ -13,35 +12,15 @@ import ./region_rows
 const bar_width = 24
 const discarded_warning = "but touched in a discarded window"
 
-// Names come from the game and the tester, and mustn't be able to control the terminal. What
-// can't be shown is escaped, so that two such names don't look alike.
-pub fn safe(name: Str) -> Text { "{system.unquoted_line(name)}" }
-
-pub fn size(amount: Int?) -> Text { printf.format_size(amount else return "-", :binary) }
-
 fn length(ms: Millis?) -> Text { "{Duration.from_ms(ms else return "-")}" }
 
 fn seconds(ms: Millis) -> Text { "{(F64(ms) / 1000.0).to_fixed(1)}s" }
-
-pub fn indented(table_text: Str) -> Text { table_text.lines().map(line => "  {line}\n").join("") }
-
-pub fn undersampled_note(is_undersampled: Bool) -> Text {
-  if is_undersampled { ", undersampled" } else { "" }
-}
-
-pub fn unmeasured_note(amount: Amount) -> Text {
-  if amount > 0 { " (leaves out {size(amount)} unmeasured)" } else { "" }
-}
-
-pub fn unread_note(count: Size) -> Text {
-  if count > 0 { " ({count.with_noun("window", "windows")} unread)" } else { "" }
-}
 
 fn verdict(scene: SceneFindings, budget: Amount) -> Text {
   match scene.verdict {
     :over_budget => {
       touched = scene.touched else panic("it takes a window to be over the budget")
-      "OVER by {size(touched - budget)}{undersampled_note(scene.is_undersampled)}"
+      layout.excess("OVER", touched - budget, scene.is_undersampled)
     }
     :within_budget => "within budget"
     :unknown => "undersampled"
@@ -56,9 +35,7 @@ fn summary(found: Findings) -> Text {
       seconds(scene.played_ms),
       size(scene.loaded),
       size(scene.touched),
-      verdict(scene, found.budget)
-        + unmeasured_note(scene.unmeasured)
-        + unread_note(scene.unread_windows),
+      layout.with_notes(verdict(scene, found.budget), scene.unmeasured, scene.unread_windows),
     ])
   }
 
@@ -190,13 +167,4 @@ pub fn render(found: Findings, played: Playtest, top: Int) -> Text {
   }
 
   text
-}
-
-pub fn describe(doubt: Doubt) -> Text {
-  match doubt {
-    :cut_short => "the recording was cut short"
-    :file_cut_short(file) => "cut short: {safe(file)}"
-    :undersampled(scene) => "undersampled: {safe(scene)}"
-    :nothing_judged => "no scene was judged"
-  }
 }
