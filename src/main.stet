@@ -167,7 +167,7 @@ fn report(file: cli.File, options: Report) -> u8 {
 
   loaded = Playtest.load(file.path(), has_ledgers: not options.json) catch e {
     return report_error(match e {
-      playtest.BadLine(bad) => "{file.text()}: line {bad.line_number}: {bad.reason}"
+      recording.BadLine(bad) => bad.message(file.text())
       io.Error(failure) => failure.unquoted()
     })
   }

@@ -2,7 +2,7 @@
 import ./history
 import ./ledger { Ledger }
 import ./memory { Amount, Snapshot }
-import ./recording { Damaged, Event, Header, Millis, Reading }
+import ./recording { Event, Header, Millis, Reading }
 import ./tally { Tally }
 import ./timeline { Span, Timeline }
 
@@ -98,10 +98,6 @@ pub fn Playtest.add(edit self, event: Event) {
   }
 }
 
-pub data BadLine { line_number: Size, reason: Text }
-
-pub fn BadLine.message(self, file: Str) -> Text { "{file}: line {@line_number}: {@reason}" }
-
 pub fn Playtest.load(path: Path, has_ledgers: Bool = false) -> Playtest {
   // It's made of the file's header and all of its events, in order.
   claim before Playtest.add(_, event) {
@@ -118,16 +114,12 @@ pub fn Playtest.load(path: Path, has_ledgers: Bool = false) -> Playtest {
   }
 
   var reader = recording.Reader.open(path)
-  {
-    var playtest = Playtest.new(reader.header(), has_ledgers)
-    while reader.next_event() is some(event) {
-      invariant recording.Reader.next_event.calls.size == playtest.timeline.events.size
+  var playtest = Playtest.new(reader.header(), has_ledgers)
+  while reader.next_event() is some(event) {
+    invariant recording.Reader.next_event.calls.size == playtest.timeline.events.size
 
-      playtest.add(event)
-    }
-
-    playtest
-  } catch Damaged(e) {
-    fail BadLine { line_number: reader.line_number, reason: e.reason }
+    playtest.add(event) catch damaged { fail reader.bad_line(damaged.reason) }
   }
+
+  playtest
 }

@@ -1,5 +1,6 @@
 import ./recording { LastReading, Mark, What }
 import ./samples { window }
+import ./timeline { Damaged }
 
 fn play(events: [(Millis, What)]) -> Playtest {
   var playtest =

@@ -1,6 +1,6 @@
-// The file that `record` writes and `report` reads. It has a line of JSON for the header, and then
-// one for each event, in the order that they happened. It holds only what was seen, so the same
-// recording can be judged against any budget.
+// The file that `record` writes, and `report` and `plan` read. It has a line of JSON for the
+// header, and then one for each event, in the order that they happened. It holds only what was
+// seen, so the same recording can be judged against any amount of memory.
 import io
 import json { Json }
 import sha256 { Sha256 }
@@ -58,9 +58,11 @@ pub fn Writer.add(self, event: Event) {
 pub fn Writer.sync(self) { @file.sync() }
 
 // Reads an event at a time, since a long playtest makes a large file.
-pub type Reader { input: io.Reader, pub readonly line_number: Size = 0, hash: Sha256? = none }
+pub type Reader { input: io.Reader, line_number: Size = 0, hash: Sha256? = none }
 
-pub data Damaged { reason: Text }
+pub data BadLine { line_number: Size, reason: Text }
+
+pub fn BadLine.message(self, file: Str) -> Text { "{file}: line {@line_number}: {@reason}" }
 
 pub fn Reader.open(path: Path) -> Reader { Reader { input: io.reader(path) } }
 
@@ -84,15 +86,20 @@ fn Reader.next_line(edit self) -> List<u8>? {
   if is_finished and not line.has(0) { line } else { none }
 }
 
+// Blames the line that was read last.
+pub fn Reader.bad_line(self, reason: Text) -> BadLine {
+  BadLine { line_number: @line_number, reason }
+}
+
 pub fn Reader.header(edit self) -> Header {
-  line = @next_line() else fail Damaged { reason: "it isn't a recording" }
-  json.decode<Header>(line) catch e { fail Damaged { reason: "it isn't a recording: {e}" } }
+  line = @next_line() else fail @bad_line("it isn't a recording")
+  json.decode<Header>(line) catch e { fail @bad_line("it isn't a recording: {e}") }
 }
 
 // A damaged line is never skipped, since it may have been a scene change or a region's only touch.
 pub fn Reader.next_event(edit self) -> Event? {
   line = try @next_line()
-  json.decode_strict<Event>(line) catch e { fail Damaged { reason: "{e}" } }
+  json.decode_strict<Event>(line) catch e { fail @bad_line("{e}") }
 }
 
 // Returns the hash of the whole file, including whatever follows a cut.

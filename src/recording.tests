@@ -39,7 +39,7 @@ test "a recording that's cut at any byte reads back as the events that were fini
   for size in 0..=whole.size {
     Fs.files["run"] = whole[..size]
     if size < header_size {
-      expect read_events() fails Damaged { .. }
+      expect read_events() fails BadLine { .. }
     } else {
       expect read_events() == events()[..whole[header_size..size].count(byte => byte == '\n')]
     }
@@ -76,7 +76,7 @@ test "a damaged line isn't skipped" {
     (`"touched"`, `"toucled"`),
   )
   Fs.files["run"] = Fs.files["run"].replace(good, bad)
-  expect read_events() fails Damaged { .. }
+  expect read_events() fails BadLine { .. }
 }
 
 test "an earlier recording isn't overwritten" {

@@ -4,9 +4,8 @@ import io
 import ./doubt { Doubt }
 import ./memory { Amount }
 import ./plan { Plan }
-import ./playtest { BadLine }
 import ./pool { Pool, played }
-import ./recording { Damaged, Event, Header, What }
+import ./recording { BadLine, Event, Header, What }
 import ./roots { Roots, unlisted }
 import ./sampling { MinWindows, Sampling }
 
@@ -54,27 +53,25 @@ fn add_run(edit pool: Pool, path: Path, file: Str, roots: Roots) -> Run {
   }
 
   var reader = recording.Reader.open_hashed(path)
-  {
-    var timeline = pool.begin(reader.header()), has_file = false
-    while reader.next_event() is some(event) {
-      invariant identical(pool.recordings, old pool.recordings + [played(timeline)])
-      invariant timeline.events.size == recording.Reader.next_event.calls.size
+  var timeline = pool.begin(reader.header()), has_file = false
+  while reader.next_event() is some(event) {
+    invariant identical(pool.recordings, old pool.recordings + [played(timeline)])
+    invariant timeline.events.size == recording.Reader.next_event.calls.size
 
-      what = roots.rename(event.what)
-      has_file = has_file or shows_a_file(what)
-      pool.add(edit timeline, Event { at_ms: event.at_ms, what })
+    what = roots.rename(event.what)
+    has_file = has_file or shows_a_file(what)
+    pool.add(edit timeline, Event { at_ms: event.at_ms, what }) catch damaged {
+      fail reader.bad_line(damaged.reason)
     }
+  }
 
-    Run {
-      file,
-      header: timeline.header,
-      is_complete: timeline.has_ended,
-      unread: timeline.unread,
-      shows_a_file: has_file,
-      digest: reader.digest(),
-    }
-  } catch Damaged(e) {
-    fail BadLine { line_number: reader.line_number, reason: e.reason }
+  Run {
+    file,
+    header: timeline.header,
+    is_complete: timeline.has_ended,
+    unread: timeline.unread,
+    shows_a_file: has_file,
+    digest: reader.digest(),
   }
 }
 

@@ -4,7 +4,7 @@
 // confused.
 import ./history
 import ./memory { Snapshot }
-import ./recording { Damaged, Event, Header, Millis, Reading, What }
+import ./recording { Event, Header, Millis, Reading, What }
 
 // The stretch of play that one reading covers.
 pub data Span {
@@ -12,6 +12,9 @@ pub data Span {
   from: Millis,
   to: Millis,
 } where from <= to
+
+// No recorder would have written the event at that point.
+pub data Damaged { reason: Text }
 
 // What an event means for the scenes.
 pub type Step =
