@@ -29,18 +29,20 @@ import ./text_report
 
 // Measures how much of a running game's memory each scene really uses.
 type Command =
-  | record(pid: Pid, Record)  // measure a game, and take each line of input as a new scene's name
-  | report(file: cli.File, Report)  // judge a recording: exit with 1 if over budget, 3 if unsure
+  // measure a game, and take each line of input as a new scene's name
+  | record(pid: Pid, RecordOptions)
+  // judge a recording: exit with 1 if over budget, 3 if unsure
+  | report(file: cli.File, ReportOptions)
   | plan(files: Files, PlanOptions)  // say what to unload: exit with 1 if too big, 3 if unsure
 
-data Record {
+data RecordOptions {
   out: cli.File,          // the recording to make, which mustn't exist yet
   windows: List<Window>,  // a window length, once for each (default: 100ms 300ms 1s 3s 10s)
   scene: Text = "start",  // the scene that the game is in now
 }
 
-data Report {
-  budget: Budget,               // the most memory that a scene may touch, such as 512M or 4.5G
+data ReportOptions {
+  budget: MemorySize,           // the most memory that a scene may touch, such as 512M or 4.5G
   min_windows: MinWindows = 3,  // a scene with fewer of the longest windows is undersampled
   allow_short: List<Text>,      // a scene that may be undersampled, once for each
   top: Top = 15,                // how many regions to show in each list
@@ -48,7 +50,7 @@ data Report {
 }
 
 data PlanOptions {
-  memory: Budget,               // the most memory that a scene may have loaded, such as 4.5G
+  memory: MemorySize,           // the most memory that a scene may have loaded, such as 4.5G
   roots: List<Root>,            // list only files below this folder, once for each install
   min_windows: MinWindows = 3,  // a scene with fewer of the longest windows is undersampled
   allow_short: List<Text>,      // a scene that may be undersampled, once for each
@@ -58,17 +60,17 @@ data PlanOptions {
 type Files = List<cli.File> where it.size > 0
 type Root = Text where not it.is_empty(), "can't be empty"
 type Top = Int where it >= 1
-type Budget { bytes: memory.Amount }
+type MemorySize { bytes: memory.Amount }
 
-Budget is Shown {
+MemorySize is Shown {
   fn text(self) -> Text { "{@bytes}" }
 }
 
-Budget is FromText {
+MemorySize is FromText {
   misfit = "has to be a size, such as 512M or 4.5G"
 
-  fn read(text: Str) -> Budget? {
-    Budget { bytes: try memory.Amount.of(try settings.SizeBase.binary.parse_size(text)) }
+  fn read(text: Str) -> MemorySize? {
+    MemorySize { bytes: try memory.Amount.of(try settings.SizeBase.binary.parse_size(text)) }
   }
 }
 
@@ -77,11 +79,11 @@ type Window = Duration
 
 Command is cli.Cli
 
-Record is cli.Cli {
+RecordOptions is cli.Cli {
   out as "-o --out FILE", windows as "-w --window LENGTH", scene as "--scene NAME"
 }
 
-Report is cli.Cli {
+ReportOptions is cli.Cli {
   budget as "-b --budget SIZE", allow_short as "--allow-short NAME"
 }
 
@@ -140,7 +142,7 @@ fn cancel_at_signal(work: fn() -> u8) -> u8 {
   sockets.receive_signals(caught, signals => tasks.cancel_when(work, () => { _ = signals.next() }))
 }
 
-fn report(file: cli.File, options: Report) -> u8 {
+fn report(file: cli.File, options: ReportOptions) -> u8 {
   claim before findings.judge(judged, budget, min_windows) {
     last Playtest.load returned loaded
       and identical(judged, loaded)
