@@ -1,5 +1,6 @@
 // Compares the findings with a model that works straight from the spec's words, on the whole list
 // of events.
+import ./itemized { ItemizedPlaytest }
 import ./recording { Event, Header, LastReading, Mark, Reading, What }
 import ./region_rows { Rows }
 import ./samples { window }
@@ -181,10 +182,11 @@ test "the findings match the model" (
   }
 
   header = Header { program: "game", pid: 7, windows_ms: [100, 1000], first_scene: "menu" }
-  var playtest = Playtest.new(header, has_ledgers: true)
+  var playtest = ItemizedPlaytest.new(header)
   for at, what in events { playtest.add(Event { at_ms: time_of(at), what }) }
   budget = Int(limit) % 11 * 5
-  findings = judge(playtest, budget, 2)
+  judged = playtest.judge(budget, 2)
+  findings = judged.found
 
   all_windows = windows_of(events)
   has_cave = events.has(:mark(Mark { scene: "cave" }))
@@ -196,8 +198,7 @@ test "the findings match the model" (
     check_coverage(scene, own, events)
     check_cold_list(scene.cold, own)
     for top in 1..=3 {
-      rows = region_rows.split(scene, playtest.scenes[scene.name].ledger, top)
-      check_rows(rows, scene, valid_readings(own), top)
+      check_rows(judged.rows(scene, top), scene, valid_readings(own), top)
     }
   }
 

@@ -10,10 +10,11 @@ import sockets
 import system
 import tasks
 import ./doubt { Doubt }
-import ./evidence
-import ./findings
+import ./evidence { exceeds }
+import ./findings { Findings }
 import ./game { Game, Pid }
 import ./history
+import ./itemized { ItemizedPlaytest }
 import ./layout
 import ./memory
 import ./playtest { Playtest }
@@ -142,51 +143,53 @@ fn cancel_at_signal(work: fn() -> u8) -> u8 {
   sockets.receive_signals(caught, signals => tasks.cancel_when(work, () => { _ = signals.next() }))
 }
 
-fn report(file: cli.File, options: ReportOptions) -> u8 {
-  claim before findings.judge(judged, budget, min_windows) {
-    last Playtest.load returned loaded
-      and identical(judged, loaded)
-      and budget == options.budget.bytes
-      and min_windows == options.min_windows
+fn print_report(output: Str, found: Findings, excused: [Text]) -> u8 {
+  io.write_stdout(output) catch e {
+    return report_error("the report is incomplete: {e.unquoted()}")
   }
 
-  claim if Playtest.load failed _ or io.write_stdout failed _ {
+  if found.is_over_budget() { return 1 }
+  report_doubts(found.doubts(excused))
+}
+
+spec fn was_loaded(playtest: Playtest) -> Bool {
+  (last Playtest.load returned loaded and identical(loaded, playtest))
+    or (last ItemizedPlaytest.load returned itemized and identical(itemized.playtest, playtest))
+}
+
+fn report(file: cli.File, options: ReportOptions) -> u8 {
+  claim before findings.judge(judged, budget, min_windows) {
+    was_loaded(judged) and budget == options.budget.bytes and min_windows == options.min_windows
+  }
+
+  claim if Playtest.load failed _ or ItemizedPlaytest.load failed _ or io.write_stdout failed _ {
     result == 2
   } else {
-    last Playtest.load returned loaded
+    last findings.judge(judged, _, _) returned _
       and result
-        == if evidence.exceeds(
-          history.valid_windows(loaded.timeline.events),
-          options.budget.bytes,
-        ) {
+        == if exceeds(history.valid_windows(judged.timeline.events), options.budget.bytes) {
           1
-        } else if promises.was_judged(loaded.timeline, options.min_windows, options.allow_short) {
+        } else if promises.was_judged(judged.timeline, options.min_windows, options.allow_short) {
           0
         } else {
           3
         }
   }
 
-  loaded = Playtest.load(file.path(), has_ledgers: not options.json) catch e {
-    return report_error(match e {
+  {
+    if options.json {
+      found = findings.judge(Playtest.load(file.path()), options.budget.bytes, options.min_windows)
+      print_report(json.encode(found) + "\n", found, options.allow_short)
+    } else {
+      judged = ItemizedPlaytest.load(file.path()).judge(options.budget.bytes, options.min_windows)
+      print_report(text_report.render(judged, options.top), judged.found, options.allow_short)
+    }
+  } catch e {
+    report_error(match e {
       recording.BadLine(bad) => bad.message(file.text())
       io.Error(failure) => failure.unquoted()
     })
   }
-
-  found = findings.judge(loaded, options.budget.bytes, options.min_windows)
-  output = if options.json {
-    json.encode(found) + "\n"
-  } else {
-    text_report.render(found, loaded, options.top)
-  }
-
-  io.write_stdout(output) catch e {
-    return report_error("the report is incomplete: {e.unquoted()}")
-  }
-
-  if found.is_over_budget() { return 1 }
-  report_doubts(found.doubts(options.allow_short))
 }
 
 fn plan(files: Files, options: PlanOptions) -> u8 {

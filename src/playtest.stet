@@ -1,14 +1,12 @@
 // Sorts a recording's windows into its scenes. Visits to a scene of the same name are pooled.
 import ./history
-import ./ledger { Ledger }
 import ./memory { Amount, Snapshot }
 import ./recording { Event, Header, Millis, Reading }
 import ./tally { Tally }
-import ./timeline { Span, Timeline }
+import ./timeline { Span, Step, Timeline }
 
 pub type Scene {
   pub readonly tally: Tally = Tally.new(),
-  pub readonly ledger: Ledger = Ledger.new(),  // empty unless the playtest has ledgers
   pub readonly visits: Size = 0,
   pub readonly played_ms: Millis = 0,
   pub readonly watched_ms: Millis = 0,  // the part of that which valid windows cover
@@ -22,7 +20,6 @@ pub type Scene {
   claim @unmeasured == 0 or any window in @tally.windows { window.memory.unmeasured == @unmeasured }
 
 pub type Playtest {
-  pub readonly has_ledgers: Bool,  // They grow with the recording, and only tables need them.
   pub readonly timeline: Timeline,
   pub readonly scenes: Map<Text, Scene> = Map(),
   pub readonly whole: Tally = Tally.new(),
@@ -41,15 +38,11 @@ pub type Playtest {
     }
   }
   claim identical(@whole.windows, history.valid_windows(@timeline.events))
-  claim if @has_ledgers {
-    every _, scene in @scenes { identical(scene.ledger.windows, scene.tally.windows) }
-  }
 
-pub fn Playtest.new(header: Header, has_ledgers: Bool = false) -> Playtest {
-  claim result.has_ledgers == has_ledgers
+pub fn Playtest.new(header: Header) -> Playtest {
   claim identical(result.timeline, Timeline.new(header))
 
-  var playtest = Playtest { has_ledgers, timeline: Timeline.new(header) }
+  var playtest = Playtest { timeline: Timeline.new(header) }
   playtest.scenes[header.first_scene] = Scene { visits: 1 }
   playtest
 }
@@ -70,12 +63,11 @@ fn Scene.discard(edit self, seen: Snapshot) {
   }
 }
 
-pub fn Playtest.add(edit self, event: Event) {
-  claim @timeline.header == old @timeline.header and @has_ledgers == old @has_ledgers
+pub fn Playtest.add(edit self, event: Event) -> Step {
   claim fails == not (old @timeline).allows(event)
+  claim if fails { identical(self, old self) }
   claim if succeeds {
-    identical(@timeline.events, old @timeline.events + [event.what])
-      and @timeline.now == event.at_ms
+    @timeline.follows(old @timeline, event) and result.is_right(old @timeline, event.what)
   }
 
   (playing, since_ms) = (@timeline.scene, @timeline.now)
@@ -90,35 +82,34 @@ pub fn Playtest.add(edit self, event: Event) {
       watched_ms = max(@sweep_watched_ms, min(window.window_ms, span.to - span.from))
       @scenes[span.scene].keep(window, span, newly_watched_ms: watched_ms - @sweep_watched_ms)
       @sweep_watched_ms = watched_ms
-      if @has_ledgers { @scenes[span.scene].ledger.add(window) }
       @whole.add(window)
     }
     :discarded(span, seen) => @scenes[span.scene].discard(seen)
     :ended => {}
   }
+
+  step
 }
 
-pub fn Playtest.load(path: Path, has_ledgers: Bool = false) -> Playtest {
+// Whether it has the header that was read, and as many events as the file has.
+pub spec fn Playtest.has_whole_file(self) -> Bool {
+  last recording.Reader.header returned header
+    and @timeline.header == header
+    and last recording.Reader.next_event returned none
+    and recording.Reader.next_event.calls.size == @timeline.events.size + 1
+}
+
+pub fn Playtest.load(path: Path) -> Playtest {
   // It's made of the file's header and all of its events, in order.
-  claim before Playtest.add(_, event) {
-    last recording.Reader.next_event returned some(next) and identical(next, event)
-  }
-
-  claim if succeeds {
-    last recording.Reader.header returned header and result.timeline.header == header
-  }
-
-  claim if succeeds {
-    last recording.Reader.next_event returned none
-      and recording.Reader.next_event.calls.size == result.timeline.events.size + 1
-  }
+  claim before Playtest.add(_, event) { recording.was_just_read(event) }
+  claim if succeeds { result.has_whole_file() }
 
   var reader = recording.Reader.open(path)
-  var playtest = Playtest.new(reader.header(), has_ledgers)
+  var playtest = Playtest.new(reader.header())
   while reader.next_event() is some(event) {
     invariant recording.Reader.next_event.calls.size == playtest.timeline.events.size
 
-    playtest.add(event) catch damaged { fail reader.bad_line(damaged.reason) }
+    _ = playtest.add(event) catch damaged { fail reader.bad_line(damaged.reason) }
   }
 
   playtest

@@ -5,7 +5,7 @@ import ./timeline { Damaged }
 fn play(events: [(Millis, What)]) -> Playtest {
   var playtest =
     Playtest.new(Header { program: "game", pid: 7, windows_ms: [100, 1000], first_scene: "menu" })
-  for (at_ms, what) in events { playtest.add(Event { at_ms, what }) }
+  for (at_ms, what) in events { _ = playtest.add(Event { at_ms, what }) }
   playtest
 }
 

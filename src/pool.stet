@@ -52,11 +52,9 @@ pub fn Pool.add(edit self, edit timeline: Timeline, event: Event) {
   proved require @recordings.last() is some(last) and identical(last, played(timeline))
 
   spec earlier = (old @recordings)[..(old @recordings).size - 1]
-  claim timeline.header == old timeline.header
   claim fails == not (old timeline).allows(event)
   claim if succeeds {
-    identical(timeline.events, old timeline.events + [event.what])
-      and identical(@recordings, earlier + [played(timeline)])
+    timeline.follows(old timeline, event) and identical(@recordings, earlier + [played(timeline)])
   }
 
   match timeline.add(event) {

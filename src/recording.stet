@@ -102,6 +102,10 @@ pub fn Reader.next_event(edit self) -> Event? {
   json.decode_strict<Event>(line) catch e { fail @bad_line("{e}") }
 }
 
+pub spec fn was_just_read(event: Event) -> Bool {
+  last Reader.next_event returned some(next) and identical(next, event)
+}
+
 // Returns the hash of the whole file, including whatever follows a cut.
 pub fn Reader.digest(edit self) -> [u8; 32] {
   edit hash = @hash else panic("the reader came from open_hashed")

@@ -3,11 +3,10 @@ import unicode
 import ./findings { ColdRegion, Findings, Point, SceneFindings }
 import ./history
 import ./layout { indented, safe, size }
-import ./ledger { Ledger }
+import ./itemized { ItemizedFindings }
 import ./memory { Amount }
-import ./playtest { Playtest }
 import ./recording { Millis }
-import ./region_rows
+import ./region_rows { Rows }
 
 const bar_width = 24
 const discarded_warning = "but touched in a discarded window"
@@ -110,12 +109,11 @@ fn region_row(loaded: Amount, curve: [Amount?], label: Str) -> List<Text> {
   row
 }
 
-fn region_table(scene: SceneFindings, amounts: Ledger, top: Int) -> Text {
+fn region_table(scene: SceneFindings, shown: Rows) -> Text {
   labels = Map.of(scene.cold, region => (region.name, cold_label(region)))
   var heading: List<Text> = ["Loaded"]
   for point in scene.curve { heading.push(length(point.window_ms)) }
   var rows: List<List<Text>> = [heading + ["Region"]]
-  shown = region_rows.split(scene, amounts, top)
   for region in shown.own {
     rows.push(region_row(region.loaded, region.curve, labels.get(region.name) else region.name))
   }
@@ -128,7 +126,7 @@ fn region_table(scene: SceneFindings, amounts: Ledger, top: Int) -> Text {
   indented(unicode.format_table(rows, List.filled(heading.size, unicode.Align.right)))
 }
 
-fn scene_section(scene: SceneFindings, amounts: Ledger, found: Findings, top: Int) -> Text {
+fn scene_section(scene: SceneFindings, shown: Rows, found: Findings) -> Text {
   var text = "== {safe(scene.name)}: {verdict(scene, found.budget)} ==\n"
   text += "Played for {seconds(scene.played_ms)} in {scene.visits.with_noun("visit", "visits")}. "
   text += "Valid windows cover {seconds(scene.watched_ms)}, "
@@ -141,21 +139,21 @@ fn scene_section(scene: SceneFindings, amounts: Ledger, found: Findings, top: In
   }
 
   loaded = scene.loaded else return text
-  "{text}\n{curve_table(scene.curve, loaded)}\n{region_table(scene, amounts, top)}"
+  "{text}\n{curve_table(scene.curve, loaded)}\n{region_table(scene, shown)}"
 }
 
-// Each list of regions shows only the `top` largest. `found` has to come from `played`.
-pub fn render(found: Findings, played: Playtest, top: Int) -> Text {
-  require top >= 1, played.has_ledgers
+// Each list of regions shows only the `top` largest.
+pub fn render(itemized: ItemizedFindings, top: Int) -> Text {
+  require top >= 1
 
   // A table's last row is made from just its own scene's valid windows.
   claim before region_rows.split(scene, amounts, own_rows) {
-    valid = history.valid_windows_in(
-      played.timeline.header.first_scene, played.timeline.events, scene.name,
-    )
-    found.scenes.has(scene) and identical(amounts.windows, valid) and own_rows == top
+    timeline = itemized.source.playtest.timeline
+    valid = history.valid_windows_in(timeline.header.first_scene, timeline.events, scene.name)
+    itemized.found.scenes.has(scene) and identical(amounts.windows, valid) and own_rows == top
   }
 
+  found = itemized.found
   var text = "Memory touched by {safe(found.program)}, against a budget of {size(found.budget)}\n"
   if not found.is_complete {
     text += "The recording was cut short, or is still being made.\n"
@@ -163,7 +161,7 @@ pub fn render(found: Findings, played: Playtest, top: Int) -> Text {
 
   text += "\n{summary(found)}\n{cold_throughout(found, top)}"
   for scene in found.scenes {
-    text += "\n{scene_section(scene, played.scenes[scene.name].ledger, found, top)}"
+    text += "\n{scene_section(scene, itemized.rows(scene, top), found)}"
   }
 
   text

@@ -1,4 +1,4 @@
-import ./playtest { Playtest }
+import ./itemized { ItemizedPlaytest }
 import ./recording { Event, Header, Mark, Reading, What }
 import ./samples { window }
 
@@ -13,9 +13,9 @@ fn reading(window_ms: Millis, heap: Int, fade: Int = 0) -> Reading {
 
 fn report(first_scene: Str, events: [(Millis, What)], top: Int) -> Text {
   header = Header { program: "game", pid: 7, windows_ms: [100, 1000], first_scene }
-  var playtest = Playtest.new(header, has_ledgers: true)
+  var playtest = ItemizedPlaytest.new(header)
   for (at_ms, what) in events { playtest.add(Event { at_ms, what }) }
-  render(findings.judge(playtest, 500, 1), playtest, top)
+  render(playtest.judge(500, 1), top)
 }
 
 test "a report has the verdicts, the cold files and each scene's curves" {

@@ -98,8 +98,16 @@ fn Timeline.refusal(self, event: Event) -> Text? {
   none
 }
 
-// Whether this is what `what` means, when it follows the `earlier` events.
-spec fn Step.is_right(self, first_scene: Text, earlier: [What], what: What) -> Bool {
+// Whether it's `before` with one more event.
+pub spec fn Timeline.follows(self, before: Timeline, event: Event) -> Bool {
+  @header == before.header
+    and @now == event.at_ms
+    and identical(@events, before.events + [event.what])
+}
+
+// Whether this is what `what` means, as the next event after `before`.
+pub spec fn Step.is_right(self, before: Timeline, what: What) -> Bool {
+  (first_scene, earlier) = (before.header.first_scene, before.events)
   began_in = history.scene_at_clear(first_scene, earlier)
   match what {
     :mark(mark) => self is :entered(scene) and scene == mark.scene
@@ -122,10 +130,7 @@ pub fn Timeline.add(edit self, event: Event) -> Step {
   claim fails == not (old self).allows(event)
   claim if fails { identical(self, old self) }
   claim if succeeds {
-    @header == old @header
-      and @now == event.at_ms
-      and identical(@events, old @events + [event.what])
-      and result.is_right(@header.first_scene, old @events, event.what)
+    @follows(old self, event) and result.is_right(old self, event.what)
   }
 
   claim if succeeds {
