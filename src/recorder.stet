@@ -10,7 +10,7 @@ import ./smaps
 
 pub type Ending = stopped | game_ended
 
-type Recorder { writer: Writer, marks: Marks, began: MonotonicTime, has_open_window: Bool = false }
+type Recorder { writer: Writer, marks: Marks, began: MonotonicTime }
 
 fn Recorder.elapsed_ms(self) -> Millis { (Clock.monotonic() - @began).ms() }
 
@@ -44,33 +44,45 @@ fn Recorder.note_marks(edit self, limit: Duration) -> Bool {
 
 fn Recorder.should_stop(self) -> Bool { @marks.has_ended or tasks.is_canceled() }
 
-// Returns whether the scene changed before the deadline.
-fn Recorder.wait_until(edit self, deadline: MonotonicTime) -> Bool {
-  while Clock.monotonic() < deadline and not @should_stop() {
-    if @note_marks(deadline - Clock.monotonic()) { return true }
+// What ended a wait. A stop outranks a mark that came with it.
+type Wake = deadline | mark | stop | game_ended
+
+fn Recorder.wait_until(edit self, deadline: MonotonicTime) -> Wake {
+  var is_marked = false
+  while Clock.monotonic() < deadline and not is_marked and not @should_stop() {
+    is_marked = @note_marks(deadline - Clock.monotonic())
   }
 
-  false
+  if @should_stop() { :stop } else if is_marked { :mark } else { :deadline }
 }
 
-// Like `wait_until`, but returns none as soon as the game has ended.
-fn Recorder.play_until(edit self, game: Game, deadline: MonotonicTime) -> Bool? {
+// Like `wait_until`, but it also looks for the game's exit.
+fn Recorder.watch_until(edit self, game: Game, deadline: MonotonicTime) -> Wake {
   loop {
     next_check = min(deadline, Clock.monotonic() + exit_check_interval)
-    if @wait_until(next_check) { return true }
-    if next_check == deadline or @should_stop() { return false }
-    if game.has_ended() { return none }
+    wake = @wait_until(next_check)
+    if wake is not :deadline or next_check == deadline { return wake }
+    if game.has_ended() { return :game_ended }
   }
 }
 
 // A signal that's sent to several processes can end dd before it reaches the recorder.
 const stop_delay = 250ms
 
-// Returns whether a stop has come, or is just about to.
-fn Recorder.wait_for_stop(edit self) -> Bool {
+// Returns whether a stop has come, or is just about to. A call on the game may then have failed
+// because of it.
+fn Recorder.is_stop_near(edit self) -> Bool {
   deadline = Clock.monotonic() + stop_delay
-  while @wait_until(deadline) {}
+  while @wait_until(deadline) is :mark {}
   @should_stop()
+}
+
+type Attempt = read(Snapshot) | overlapped | game_ended
+
+// Reading leaves the flags as they are, so a window whose list overlapped can be read again.
+fn try_reading(game: Game) -> Attempt {
+  memory = game.read_flags() catch smaps.Overlapping(_) { return :overlapped }
+  :read(memory else return :game_ended)
 }
 
 // The next scene or the tester is waiting for a discarded window, so it isn't tried for ever.
@@ -80,9 +92,10 @@ const discarded_reading_tries = 50
 // Returns none if the game has ended, or its list keeps overlapping.
 fn read_without_overlap(game: Game) -> Snapshot? {
   for _ in 0..discarded_reading_tries {
-    return game.read_flags() catch smaps.Overlapping(_) {
-      _ = tasks.sleep(5ms)
-      continue
+    match take try_reading(game) {
+      :read(memory) => return memory
+      :overlapped => _ = tasks.sleep(5ms)
+      :game_ended => return none
     }
   }
 
@@ -99,9 +112,62 @@ fn read_once_more(game: Game) -> Snapshot? {
   }
 }
 
-// Returns why the recording is over, if it is. A scene change ends the sweep early, so that the new
-// scene is measured from its start.
-fn Recorder.sweep(edit self, game: Game, windows_ms: Lengths) -> Ending? {
+// What became of a window. One that's unread is still open.
+type WindowEnd = valid | discarded | unread | game_ended
+
+// Waits for the window's length or a mark, and then reads the window and writes it.
+fn Recorder.measure(edit self, game: Game, cleared: MonotonicTime, window_ms: Millis) -> WindowEnd {
+  var is_cut = match @watch_until(game, cleared + Duration.from_ms(window_ms)) {
+    :deadline => false
+    :mark => true
+    :stop => return :unread
+    :game_ended => return :game_ended
+  }
+
+  var attempt = try_reading(game)
+  while attempt is :overlapped {
+    invariant if attempt is :read(seen) {
+      last Game.read_flags returned some(latest) and identical(latest, seen)
+    }
+
+    is_cut = is_cut or @note_marks(marks.delay)
+    if @should_stop() { return :unread }
+    attempt = if is_cut {
+      :read(read_once_more(game) else return :unread)
+    } else {
+      try_reading(game)
+    }
+  }
+
+  :read(memory) = take attempt else return :game_ended
+
+  // Reading a large game takes a while. A mark that came meanwhile has to be written first, or the
+  // window would pass for valid.
+  is_cut_meanwhile = @note_marks(marks.delay)
+  if tasks.is_canceled() { return :unread }
+  @note(:reading(Reading { window_ms, memory }))
+  if is_cut or is_cut_meanwhile { :discarded } else { :valid }
+}
+
+// Only a sweep that's left open has a window for the last reading.
+type SweepEnd = closed | left_open | game_ended
+
+// A scene change ends the sweep early, so that the new scene is measured from its start.
+fn Recorder.measure_each(edit self, game: Game, windows_ms: Lengths) -> SweepEnd {
+  cleared = Clock.monotonic()
+  for window_ms in windows_ms {
+    match @measure(game, cleared, window_ms) {
+      :valid => {}
+      :discarded => return :closed
+      :unread => return :left_open
+      :game_ended => return :game_ended
+    }
+  }
+
+  :closed
+}
+
+fn Recorder.sweep(edit self, game: Game, windows_ms: Lengths) -> SweepEnd {
   // A clear is written before it begins, so a mark that comes during it spoils its windows.
   claim before Game.clear_flags(_) {
     last Writer.add(_, event) returned _ and event.what is :clear
@@ -129,46 +195,29 @@ fn Recorder.sweep(edit self, game: Game, windows_ms: Lengths) -> Ending? {
   }
 
   // A clear that fails or is interrupted leaves no window for the last reading.
-  claim if @has_open_window { last Game.clear_flags returned true }
+  claim if succeeds and result is :left_open { last Game.clear_flags returned true }
 
-  @has_open_window = false
   @note(:clear)
-  if not game.clear_flags() { return :game_ended }
-  @has_open_window = true
-  cleared = Clock.monotonic()
-  var windows_read = 0
-  while @has_open_window {
-    window_ms = windows_ms[windows_read]
-    var changed_before =
-      @play_until(game, cleared + Duration.from_ms(window_ms)) else return :game_ended
-    if @should_stop() { return :stopped }
-    memory = game.read_flags() catch smaps.Overlapping(_) {
-      // Reading leaves the flags as they are, so the same window can be read again.
-      changed_before = changed_before or @note_marks(marks.delay)
-      if not changed_before or @should_stop() { continue }
-      some(read_once_more(game) else break)
-    } else return :game_ended
-
-    // Reading a large game takes a while. A mark that came meanwhile has to be written first, or
-    // the window would pass for valid.
-    changed_during = @note_marks(marks.delay)
-    if tasks.is_canceled() { return :stopped }
-    @note(:reading(Reading { window_ms, memory }))
-    windows_read += 1
-    @has_open_window = windows_read < windows_ms.size and not (changed_before or changed_during)
+  is_running = game.clear_flags() catch e {
+    if @is_stop_near() { return :closed }
+    fail e
   }
 
-  if @should_stop() { :stopped } else { none }
+  if not is_running { return :game_ended }
+  @measure_each(game, windows_ms) catch e {
+    if e is not recording.NotWritten(_) and @is_stop_near() { return :left_open }
+    fail e
+  }
 }
 
-fn Recorder.finish(self, game: Game, ending: Ending) {
+fn Recorder.finish(self, game: Game, last_sweep: SweepEnd) {
   // What's read now can't become a valid window, and the recording is complete even without it.
   claim before Writer.add(_, event) { event.what is :last_reading(_) | :end }
   claim if fails { Writer.add failed _ or Writer.sync failed _ }
   claim if succeeds { last Writer.add(_, event) returned _ and event.what is :end }
 
   at_ms = @elapsed_ms()  // The time that this takes isn't play.
-  if ending is :stopped and @has_open_window {
+  if last_sweep is :left_open {
     if tasks.uncanceled(forever, () => read_once_more(game)) is some(seen) {
       @writer.add(Event { at_ms, what: :last_reading(LastReading { memory: seen }) })
     } else {
@@ -204,7 +253,7 @@ pub fn record(game: Game, path: Path, windows_ms: Lengths, first_scene: Str) -> 
   }
 
   // The game can't either, if there's a stop by then.
-  claim if fails { disk_failed() or last Recorder.wait_for_stop returned false }
+  claim if fails { disk_failed() or last Recorder.is_stop_near returned false }
 
   header = Header { program: game.program, pid: game.pid, windows_ms, first_scene }
   var recorder = Recorder {
@@ -215,12 +264,10 @@ pub fn record(game: Game, path: Path, windows_ms: Lengths, first_scene: Str) -> 
 
   Log.line("recording {game.program}. Enter a name at each scene change, and Ctrl-D to stop")
   loop {
-    ending = recorder.sweep(game, windows_ms) catch e {
-      if e is recording.NotWritten(_) or not recorder.wait_for_stop() { fail e }
-      some(Ending.stopped)
-    } else continue
-
-    recorder.finish(game, ending)
-    return ending
+    swept = recorder.sweep(game, windows_ms)
+    if swept is :game_ended or recorder.should_stop() {
+      recorder.finish(game, swept)
+      return if swept is :game_ended { :game_ended } else { :stopped }
+    }
   }
 }
