@@ -20,7 +20,8 @@ pub type Curve {
     @touched.get(sample.length_ms) is some(most) and sample.touched <= most <= @peak
   }
 
-  // However many windows there are, it never shows more memory touched than the game had.
+  // However many windows there are, it never shows more memory touched than the game had. No other
+  // claim here compares it with what was loaded.
   claim @peak <= @loaded and every _, touched in @touched { touched <= @peak }
 
 pub fn Curve.new() -> Curve {

@@ -161,7 +161,8 @@ pub fn judge(playtest: Playtest, budget: Amount, min_windows: MinWindows) -> Fin
     )
   }
 
-  // The rest goes by all of the recording's valid windows.
+  // The rest goes by all of the recording's valid windows. The first follows from the scenes'
+  // verdicts, and is a step in the proof of `report`'s exit code.
   spec valid = history.valid_windows(events)
   claim result.is_over_budget() == evidence.exceeds(valid, budget)
   claim result.is_undersampled == evidence.is_short(valid, result.sampling)

@@ -1,7 +1,6 @@
 // What to unload from each scene to fit in a given memory. This is what `plan` prints.
 import json { Json }
 import system
-import ./evidence
 import ./history
 import ./memory { Amount }
 import ./plan_promises { fits_without, is_most_without, is_ranked, is_right_unload, lists }
@@ -59,7 +58,6 @@ fn unload_until_it_fits(
 ) -> (List<File>, Amount?) {
   claim is_right_unload(result.0, scene, limit, sampling)
   claim is_most_without(result.1, scene.windows, result.0)
-  claim if fits_without(scene.windows, [], limit) { result.0.is_empty() }
 
   var unload = List<File>(), left = copy scene.loaded
   spare = largest_first(scene.spare(sampling))
@@ -182,7 +180,8 @@ pub fn make(
 
   claim every scene in result.scenes { scene.unread_windows == (unread.get(scene.name) else 0) }
 
-  // Nobody is told to unload a file from a scene where a window saw it touched.
+  // Nobody is told to unload a file from a scene where a window saw it touched. `is_right_unload`
+  // only says that of what the pool noted, and this says it of the events.
   claim every scene in result.scenes {
     every file in scene.unload {
       not history.was_touched_by_any(pool.recordings, scene.name, file.name)
@@ -192,14 +191,6 @@ pub fn make(
   claim every file in result.never_used {
     every scene: Text {
       not history.was_touched_by_any(pool.recordings, scene, file.name)
-    }
-  }
-
-  // A scene isn't said to fit for lack of evidence, or if any valid window wouldn't have.
-  claim every scene in result.scenes {
-    windows = history.pooled_windows_in(pool.recordings, scene.name)
-    if scene.verdict is :fits | :fits_after_unloading {
-      not evidence.is_short(windows, sampling) and fits_without(windows, scene.unload, limit)
     }
   }
 

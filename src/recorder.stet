@@ -240,7 +240,8 @@ pub fn record(game: Game, path: Path, windows_ms: Lengths, first_scene: Str) -> 
   claim never uses Game.read_flags except [Recorder.sweep, Recorder.finish]
   claim never uses Stdin except [Recorder.note_marks]
 
-  // The last reading needs a clear too, or it would show touches from before its window.
+  // `sweep` only claims this of its own readings. The last reading needs a clear too, or it would
+  // show touches from before its window.
   claim before Game.read_flags(_) { last Game.clear_flags returned true }
 
   // Only the disk or the game can keep a recording from its end, whatever becomes of the input.

@@ -25,7 +25,8 @@ pub fn split(scene: SceneFindings, amounts: Ledger, top: Int) -> Rows {
       }
   }
 
-  // The last row never shows more touched than the whole game touched in one window.
+  // The last row never shows more touched than the whole game touched in one window. The claim
+  // above doesn't compare it with the total, which it could pass if a region were named twice.
   claim if result.rest is some(last) and promises.are_distinct(others) {
     every amount in last.curve {
       if amount is some(touched) {

@@ -140,7 +140,8 @@ fn add_up(mappings: [Mapping]) -> Snapshot {
     })
   }
 
-  // A region only reads as untouched if the kernel said so of each of its measured mappings.
+  // A region only reads as untouched if the kernel said so of each of its measured mappings. The
+  // sums above don't say that, since they take a missing count for 0.
   claim if succeeds {
     every mapping in mappings {
       if mapping.kind() is :measured and result.usage_of(mapping.region).touched == 0 {

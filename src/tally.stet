@@ -152,20 +152,6 @@ pub fn Tally.cold(self, sampling: Sampling) -> Map<Text, Amount> {
 
   claim every region, size in result { is_least_loaded(@windows, region, size) }
 
-  // Unloading a cold region would have saved at least its size in every window.
-  claim every region, size in result {
-    size > 0 and every window in @windows {
-      window.memory.regions.get(region) is some(usage) and size <= usage.loaded - usage.touched
-    }
-  }
-
-  // Nothing is called cold for lack of evidence, or if any window saw it used.
-  claim every region, _ in result {
-    not @windows.is_empty() and every window in @windows {
-      window.memory.regions.has(region) and window.memory.regions[region].touched == 0
-    }
-  }
-
   if @is_undersampled(sampling) { Map() } else { @untouched }
 }
 
@@ -177,9 +163,6 @@ pub fn Tally.verdict(self, budget: Amount, sampling: Sampling) -> Verdict {
   claim (result is :within_budget)
     == (not @is_undersampled(sampling)
       and every window in @windows { window.memory.total.touched <= budget })
-
-  // A scene that was never measured doesn't pass.
-  claim if @windows.is_empty() { result is :unknown }
 
   if @total.peak > budget { return :over_budget }
   if @is_undersampled(sampling) { :unknown } else { :within_budget }

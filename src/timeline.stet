@@ -63,6 +63,8 @@ pub type Timeline {
   claim every span in @valid_spans {
     span.1 <= @now and every mark in @marks { mark <= span.0 or span.1 <= mark }
   }
+
+  // These two are steps in the proof of that.
   claim every mark in @marks { mark <= @now }
   claim if @sweep is some(sweep) and not sweep.is_cut {
     sweep.scene == @scene and every mark in @marks { mark <= sweep.from }
