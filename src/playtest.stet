@@ -65,14 +65,17 @@ fn Scene.discard(edit self, seen: Snapshot) {
 
 pub fn Playtest.add(edit self, event: Event) -> Step {
   claim fails == not (old @timeline).allows(event)
-  claim if fails { identical(self, old self) }
+  claim if fails { identical(@timeline, old @timeline) }
   claim if succeeds {
     @timeline.follows(old @timeline, event) and result.is_right(old @timeline, event.what)
   }
 
-  (playing, since_ms) = (@timeline.scene, @timeline.now)
+  // This comes first, since the time before a mark belongs to the scene that it leaves.
+  if event.at_ms > @timeline.now {
+    @scenes[@timeline.scene].played_ms += event.at_ms - @timeline.now
+  }
+
   step = @timeline.add(event)
-  @scenes[playing].played_ms += event.at_ms - since_ms
   match step {
     :entered(scene) => @scenes.get_or_insert(scene, Scene {}).visits += 1
     :cleared => @sweep_watched_ms = 0
