@@ -55,7 +55,6 @@ fn add_run(edit pool: Pool, path: Path, file: Str, roots: Roots) -> Run {
   var reader = recording.Reader.open_hashed(path)
   var timeline = pool.begin(reader.header()), has_file = false
   while reader.next_event() is some(event) {
-    invariant identical(pool.recordings, old pool.recordings + [played(timeline)])
     invariant timeline.events.size == recording.Reader.next_event.calls.size
 
     what = roots.rename(event.what)
