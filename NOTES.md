@@ -37,9 +37,9 @@
 
 ### Reports and plans
 - A recording ends before an unfinished last line. A line that's damaged, other than by a zero byte, is an error, and so is an event with an unknown member.
-- A scene is short if it has fewer than three valid windows of the longest length, unless `--min-windows` says otherwise. Visits to scenes of the same name are pooled.
-- The row for the regions that `--top` leaves out is last whatever its size, doesn't count toward `--top`, and is never labelled cold.
-- A verdict's notes come in the order undersampled, unmeasured, unread.
+- An excused scene is still shown as undersampled, and `--allow-short` may name a scene that wasn't played.
+- The row for the regions that `--top` leaves out is last whatever its size, doesn't count toward `--top`, and is never labelled cold. It has `-` under a length if no valid window of that length had any of them.
+- A verdict's notes come in the order undersampled, unmeasured, unread. A scene's own heading has only the first.
 - `--json` prints one line, in the form of src/golden/report.json, or of those in src/golden/plans/. Every member is always there, and is null if no valid window measured it. An undersampled scene that isn't over budget has the verdict `unknown`.
 - An undersampled scene that's too big is over by its Loaded less `--memory`.
 - `plan` reads every recording even after an error, and prints a line for each that's at fault. One that differs from the first good one, or repeats an earlier one, is named along with that one.
